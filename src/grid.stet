@@ -1,0 +1,87 @@
+// The two grids, and the cells, points and tiles on them.
+//
+// Both grids number their cells by column and row, with y growing downward, and are colored like a
+// chessboard. A dark triangle points up and a light one points down:
+//
+//     x = 0 1 2 3
+//         /\--/\--/    y = 0
+//        /__\/__\/
+
+// The range leaves room for a cell's corners in an Int.
+pub type Coordinate = Int where -(1 << 62) < it < 1 << 62
+
+pub table Grid | side_count: Int {
+  squares      | 4
+  triangles    | 3
+}
+
+pub data Cell { x: Coordinate, y: Coordinate }
+
+// A corner of some cells. A square spans x to x + 1, and a triangle spans x to x + 2, so among
+// triangles x counts half sides. Both span y to y + 1.
+pub data Point { x: Int, y: Int }
+
+// A domino or a lozenge. Two cells that share a side always differ in color.
+pub data Tile { dark: Cell, light: Cell }
+
+Cell is Shown {
+  fn text(self) -> Text { "({@x}, {@y})" }
+}
+
+Point is Shown {
+  fn text(self) -> Text { "({@x}, {@y})" }
+}
+
+pub fn Cell.is_dark(self) -> Bool { (@x + @y).floor_mod(2) == 0 }
+
+// Returns the tile on two neighboring cells, which may come in either order.
+pub fn Tile.new(a: Cell, b: Cell) -> Tile {
+  if a.is_dark() { Tile { dark: a, light: b } } else { Tile { dark: b, light: a } }
+}
+
+// Whether two cells share a side.
+pub fn Grid.touches(self, a: Cell, b: Cell) -> Bool {
+  if a.y == b.y { return (a.x - b.x).abs() == 1 }
+  upper = if a.y < b.y { a } else { b }
+  a.x == b.x and (a.y - b.y).abs() == 1 and (self is :squares or upper.is_dark())
+}
+
+// Returns a cell's corners, clockwise if it's dark and counterclockwise if it's light. So two
+// neighbors go along their shared side in the same direction.
+pub fn Grid.corners(self, cell: Cell) -> List<Point> {
+  List.filled_by(@side_count, corner => @corner(cell, corner))
+}
+
+internal fn Grid.corner(self, cell: Cell, corner: Int) -> Point {
+  (right, down) = corner_offsets(self, cell.is_dark())[corner]
+  Point { x: cell.x + right, y: cell.y + down }
+}
+
+// Side n of a cell runs from corner n to the corner that follows it.
+internal fn Grid.following(self, corner: Int) -> Int {
+  if corner == @side_count - 1 { 0 } else { corner + 1 }
+}
+
+// Returns the number that the neighbor across a side has for the same side.
+internal fn Grid.opposite(self, side: Int) -> Int { @side_count - 1 - side }
+
+// Returns the cell across a side, or none at the very edge of the coordinates.
+internal fn Grid.neighbor(self, cell: Cell, side: Int) -> Cell? {
+  (right, down) = neighbor_offsets(self, cell.is_dark())[side]
+  Cell { x: try Coordinate.of(cell.x + right), y: try Coordinate.of(cell.y + down) }
+}
+
+// In both tables, a triangle's fourth entry is never read.
+table corner_offsets(grid: Grid, is_dark: Bool) -> [(Int, Int); 4] {
+  :squares   | true  => [(0, 0), (1, 0), (1, 1), (0, 1)]
+  :squares   | false => [(1, 1), (1, 0), (0, 0), (0, 1)]
+  :triangles | true  => [(1, 0), (2, 1), (0, 1), (0, 0)]
+  :triangles | false => [(1, 1), (2, 0), (0, 0), (0, 0)]
+}
+
+table neighbor_offsets(grid: Grid, is_dark: Bool) -> [(Int, Int); 4] {
+  :squares   | true  => [(0, -1), (1, 0), (0, 1), (-1, 0)]
+  :squares   | false => [(1, 0), (0, -1), (-1, 0), (0, 1)]
+  :triangles | true  => [(1, 0), (0, 1), (-1, 0), (0, 0)]
+  :triangles | false => [(1, 0), (0, -1), (-1, 0), (0, 0)]
+}
