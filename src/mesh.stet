@@ -1,0 +1,161 @@
+// How a region's cells fit together. Once this is built, the algorithms work on numbered faces and
+// nodes, and are the same for both grids.
+//
+// A face is a cell, and a node is a corner that faces share. Where cells meet at a point but aren't
+// joined by sides around it, each group of them has its own node there. So a region that's pinched
+// at a corner behaves as if it had been pulled slightly apart.
+
+import graph { UnionFind }
+import ./grid { Cell, Grid, Point }
+
+// Side n runs from corners[n] to the following corner, and has the face across[n] beyond it, unless
+// it's on the border. A triangle doesn't use the last entries.
+pub data Face { cell: Cell, corners: [Size; 4], across: [Size?; 4] }
+
+// The nodes that are one side away from an inner node, by which way that side runs. Among squares
+// there are only two of each kind, so one is repeated.
+pub data Links { before: [Size; 3], after: [Size; 3] }
+
+pub type Mesh {
+  pub readonly grid: Grid,
+  // The faces are in reading order.
+  pub readonly faces: List<Face>,
+  // Where each node is. The inner nodes come first, and then the border's, each in reading order.
+  pub readonly points: List<Point>,
+  // This has an entry for each inner node.
+  pub readonly links: List<Links>,
+  face_numbers: Map<Cell, Size>,
+}
+
+// The cells may come in any order, and one that's repeated counts once.
+pub fn Mesh.new(grid: Grid, cells: [Cell]) -> Mesh {
+  var ordered = cells.sorted_by(cell => (cell.y, cell.x))
+  ordered.dedup()
+  var face_numbers = Map<Cell, Size>()
+  for number, cell in ordered { face_numbers[cell] = number }
+
+  var faces = ordered.map(cell => unnumbered_face(grid, cell, face_numbers))
+  (points, inner_count) = number_corners(grid, edit faces)
+  links = link_nodes(grid, faces, inner_count)
+  Mesh { grid, faces, points, links, face_numbers }
+}
+
+pub fn Mesh.face_at(self, cell: Cell) -> Size? { try @face_numbers.get(cell) }
+
+pub fn Mesh.is_inner(self, node: Int) -> Bool { node < @links.size }
+
+// Returns the nodes that a side runs from and to.
+pub fn Mesh.ends(self, face: Int, side: Int) -> (Size, Size) {
+  corners = @faces[face].corners
+  (corners[side], corners[@grid.following(side)])
+}
+
+// Groups the faces that can reach each other by sides for which is_open(face, side) is true. Each
+// face is labeled with the first face of its group.
+pub fn Mesh.pieces(self, is_open: fn(Int, Int) -> Bool) -> List<Size> {
+  var joined = UnionFind.new()
+  for number, face in @faces {
+    for side in 0..@grid.side_count {
+      if face.across[side] is some(other) and is_open(number, side) {
+        _ = joined.union(number, other)
+      }
+    }
+  }
+
+  joined.labels(@faces.size)
+}
+
+fn unnumbered_face(grid: Grid, cell: Cell, face_numbers: Map<Cell, Size>) -> Face {
+  var across: [Size?; 4] = [none; 4]
+  for side in 0..grid.side_count {
+    if grid.neighbor(cell, side) is some(other) and face_numbers.get(other) is some(number) {
+      across[side] = number
+    }
+  }
+
+  Face { cell, corners: [0; 4], across }
+}
+
+// A slot is one corner of one face.
+fn slot(face: Int, corner: Int) -> Size { 4 * face + corner }
+
+data Node { slot: Size, point: Point, is_on_border: Bool }
+
+// Fills in the faces' corners. Returns each node's point, and the number of inner nodes.
+fn number_corners(grid: Grid, edit faces: [Face]) -> (List<Point>, Size) {
+  first_slots = join_corners(grid, faces)
+  var nodes = find_nodes(grid, faces, first_slots)
+  nodes.sort_by(node => (node.is_on_border, node.point.y, node.point.x))
+
+  var numbers = List<Size>.filled(first_slots.size, 0)
+  for number, node in nodes { numbers[node.slot] = number }
+  for number in 0..faces.size {
+    for corner in 0..grid.side_count {
+      faces[number].corners[corner] = numbers[first_slots[slot(number, corner)]]
+    }
+  }
+
+  (nodes.map(node => node.point), nodes.count(node => not node.is_on_border))
+}
+
+// Returns, for each slot, the first slot that's at the same node.
+fn join_corners(grid: Grid, faces: [Face]) -> List<Size> {
+  var joined = UnionFind.new()
+  for number, face in faces {
+    for side in 0..grid.side_count {
+      other = face.across[side] else continue
+      back = grid.opposite(side)
+      _ = joined.union(slot(number, side), slot(other, back))
+      _ = joined.union(slot(number, grid.following(side)), slot(other, grid.following(back)))
+    }
+  }
+
+  joined.labels(slot(faces.size, 0))
+}
+
+fn find_nodes(grid: Grid, faces: [Face], first_slots: [Size]) -> List<Node> {
+  var is_on_border = List.filled(first_slots.size, false)
+  for number, face in faces {
+    for side in 0..grid.side_count {
+      if face.across[side] is not none { continue }
+      is_on_border[first_slots[slot(number, side)]] = true
+      is_on_border[first_slots[slot(number, grid.following(side))]] = true
+    }
+  }
+
+  var nodes = List<Node>()
+  for number, face in faces {
+    for corner in 0..grid.side_count {
+      at = slot(number, corner)
+      if first_slots[at] != at { continue }
+      point = grid.corner(face.cell, corner)
+      nodes.push(Node { slot: at, point, is_on_border: is_on_border[at] })
+    }
+  }
+
+  nodes
+}
+
+// Every side at an inner node belongs to one dark face, so those are the only ones to visit.
+fn link_nodes(grid: Grid, faces: [Face], inner_count: Size) -> List<Links> {
+  var links = List.filled(inner_count, Links { before: [0; 3], after: [0; 3] })
+  var counts = List.filled(inner_count, 0)
+  for face in faces {
+    if not face.cell.is_dark() { continue }
+    for side in 0..grid.side_count {
+      corner = grid.following(side)
+      node = face.corners[corner]
+      if node >= inner_count { continue }
+
+      // Filling the later entries too leaves a repeat in any that no other face replaces.
+      for entry in counts[node]..3 {
+        links[node].before[entry] = face.corners[side]
+        links[node].after[entry] = face.corners[grid.following(corner)]
+      }
+
+      counts[node] += 1
+    }
+  }
+
+  links
+}

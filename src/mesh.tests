@@ -1,0 +1,35 @@
+import ../shapes
+
+test "the order of the cells and any repeats make no difference" {
+  cells = shapes.rectangle(3, 2)
+  mesh = Mesh(:squares, cells.reversed() + cells)
+  expect mesh.faces.map(face => face.cell) == cells
+  expect mesh.face_at(Cell { x: 0, y: 1 }) == 3 and mesh.face_at(Cell { x: 3, y: 0 }) is none
+}
+
+test "the middle of a block is linked to all the nodes around it" {
+  (grid, cells, around) =
+    each((Grid.squares, shapes.rectangle(2, 2), 4), (Grid.triangles, shapes.hexagon(1, 1, 1), 6))
+
+  mesh = Mesh(grid, cells)
+  expect mesh.links.size == 1 and mesh.points[0] == Point { x: around / 2 - 1, y: 1 }
+  before = Set.of(mesh.links[0].before)
+  after = Set.of(mesh.links[0].after)
+  expect before.size == around / 2 and after.size == around / 2 and not before.has_any(after)
+}
+
+test "cells that meet only at a corner don't share a node or a piece" {
+  mesh = Mesh(:squares, shapes.drawn("##.\n..#"))
+  expect mesh.points.count(point => point == Point { x: 2, y: 1 }) == 2
+  expect mesh.pieces((_, _) => true) == [0, 0, 2]
+  expect mesh.pieces((_, _) => false) == [0, 1, 2]
+}
+
+test "each corner's node is at that corner" (grid: Grid, marks: [Bool; 20]) {
+  mesh = Mesh(grid, shapes.rectangle(5, 4).filter(cell => not marks[cell.y * 5 + cell.x]))
+  for face in mesh.faces {
+    for corner, point in grid.corners(face.cell) {
+      expect mesh.points[face.corners[corner]] == point
+    }
+  }
+}
