@@ -1,0 +1,43 @@
+// A covering is stored as a height for each node of its mesh.
+//
+// Along a side, the height rises by 1 unless a tile lies across that side. If one does, it drops by
+// 3 among squares and by 2 among triangles. Going around a cell leads back to the same height, so
+// exactly one of its sides has a tile across it.
+
+import ./grid { Tile }
+import ./mesh { Mesh }
+
+// Whether a tile lies across a side.
+pub fn is_crossed(mesh: Mesh, heights: [Int], face: Int, side: Int) -> Bool {
+  (from, to) = mesh.ends(face, side)
+  heights[to] < heights[from]
+}
+
+// Returns the side of a face that its tile lies across.
+pub fn crossed_side(mesh: Mesh, heights: [Int], face: Int) -> Int {
+  for side in 0..mesh.grid.side_count {
+    if is_crossed(mesh, heights, face, side) { return side }
+  }
+
+  panic("the height can't rise all the way around a cell")
+}
+
+// Returns the other face of the tile that covers a face.
+pub fn partner(mesh: Mesh, heights: [Int], face: Int) -> Size {
+  side = crossed_side(mesh, heights, face)
+  mesh.faces[face].across[side] else panic("no tile crosses the border")
+}
+
+pub fn tile_on(mesh: Mesh, heights: [Int], face: Int) -> Tile {
+  Tile(mesh.faces[face].cell, mesh.faces[partner(mesh, heights, face)].cell)
+}
+
+// Returns every tile, in the reading order of their dark cells.
+pub fn tiles(mesh: Mesh, heights: [Int]) -> List<Tile> {
+  var found = List<Tile>()
+  for number, face in mesh.faces {
+    if face.cell.is_dark() { found.push(tile_on(mesh, heights, number)) }
+  }
+
+  found
+}
