@@ -3,6 +3,7 @@
 pub module
 
 import ./src/border
+import ./src/bottleneck
 import ./src/extremes
 import ./src/grid
 import ./src/heights
@@ -13,15 +14,21 @@ pub type Coordinate = grid.Coordinate
 pub type Cell = grid.Cell
 pub type Point = grid.Point
 pub type Tile = grid.Tile
+pub type Bottleneck = bottleneck.Bottleneck
 
 // has_hole names a missing cell that the region surrounds. It says nothing of whether the region
 // can be covered, but flips might not lead from each of its coverings to every other.
-pub type Refusal = no_covering | has_hole(Cell)
+pub type Refusal = no_covering(Bottleneck) | has_hole(Cell)
 
 Refusal is Shown {
   fn text(self) -> Text {
     match self {
-      :no_covering => "the region can't be covered"
+      :no_covering(reason) => {
+        cells = reason.cells.size.with_noun("cell", "cells")
+        neighbors = reason.neighbors.size.with_noun("neighbor", "neighbors")
+        place = reason.cells.first().map(cell => " starting at {cell}") else ""
+        "the region can't be covered: it has {neighbors} for {cells} of one color{place}"
+      }
       :has_hole(cell) => "the region has a hole at {cell}"
     }
   }
@@ -38,7 +45,11 @@ pub type Covering { mesh: Frozen<Mesh>, heights: List<Int> }
 pub fn Region.new(grid: Grid, cells: [Cell]) -> Region fails Refusal {
   mesh = Mesh(grid, cells)
   border_heights = border.heights(mesh) catch hole { fail Refusal.has_hole(hole.cell) }
-  bounds = extremes.find(mesh, border_heights) else fail Refusal.no_covering
+  bounds = extremes.find(mesh, border_heights) catch reason {
+    if not reason.is_real(grid, cells) { panic("the bottleneck that was found isn't one") }
+    fail Refusal.no_covering(reason)
+  }
+
   Region { mesh: Frozen.of(mesh), bounds }
 }
 

@@ -5,32 +5,42 @@
 // makes a covering, unless it would take a node of the border below its own height.
 
 import graph { Graph }
+import ./bottleneck { Bottleneck }
 import ./mesh { Mesh }
 
 pub data Extremes { lowest: List<Int>, highest: List<Int> }
 
-// Returns none if there is no covering.
-pub fn find(mesh: Mesh, border: [Int?]) -> Extremes? {
-  if not is_balanced(mesh) { return none }
-  sides = inner_sides(mesh)
-  highest = greatest_heights(sides, border)
-  for node, known in border {
-    if known is some(height) and highest[node] < height { return none }
+// Fails if there is no covering.
+pub fn find(mesh: Mesh, border: [Int?]) -> Extremes fails Bottleneck {
+  if bottleneck.find_uneven_piece(mesh) is some(uneven) { fail uneven }
+  outgoing = inner_sides(mesh)
+  incoming = outgoing.reversed()
+  highest = greatest_heights(outgoing, border)
+  if find_shortcut(incoming, border, highest) is some(path) {
+    fail bottleneck.beside_path(mesh, path)
   }
 
   // Upside down, and with its sides reversed, the lowest covering is the highest.
-  depths = greatest_heights(sides.reversed(), border.map(known => known.map(height => -height)))
+  depths = greatest_heights(incoming, border.map(known => known.map(height => -height)))
   Extremes { lowest: depths.map(depth => -depth), highest }
 }
 
-// Whether each piece has as many dark cells as light ones.
-fn is_balanced(mesh: Mesh) -> Bool {
-  var surplus = List.filled(mesh.faces.size, 0)
-  for number, piece in mesh.pieces((_, _) => true) {
-    surplus[piece] += if mesh.faces[number].cell.is_dark() { 1 } else { -1 }
-  }
+// Returns the path that takes a node of the border below its own height, if there is one.
+fn find_shortcut(incoming: Graph, border: [Int?], highest: [Int]) -> List<Size>? {
+  // Ending at the lowest such node means that the path starts at one whose height is right.
+  sunken = List
+    .filled_by(border.size, node => node)
+    .filter(node => { border[node] is some(height) and highest[node] < height })
 
-  surplus.all(count => count == 0)
+  var node: Size = try sunken.min_by(each => highest[each])
+  var path: List<Size> = [node]
+  loop {
+    below = highest[node] - 1
+    previous = incoming.successors(node).first_where(each => highest[each] == below)
+    node = previous else panic("a height that isn't the border's own came from a neighbor")
+    path.push(node)
+    if border[node] is not none { return path.reversed() }
+  }
 }
 
 // Returns a graph of the nodes, with an edge for each side that's between two faces.

@@ -1,3 +1,4 @@
+import random
 import shapes
 import tilings { Cell, Grid, Region, Tile }
 import ./model { Sketch }
@@ -7,7 +8,13 @@ fn check_verdict(grid: Grid, cells: [Cell]) {
   region = Region(grid, cells) catch refusal {
     match refusal {
       :has_hole(cell) => expect holes.has(cell)
-      :no_covering => expect holes.is_empty() and model.coverings(grid, cells).is_empty()
+      :no_covering(reason) => {
+        expect holes.is_empty() and model.coverings(grid, cells).is_empty()
+        expect Set.of(reason.cells).size > reason.neighbors.size
+        expect Set.of(cells).has_all(Set.of(reason.cells + reason.neighbors))
+        reached = reason.cells.flat_map(cell => model.neighbors(grid, cell))
+        expect reached.all(cell => reason.neighbors.has(cell) or not cells.has(cell))
+      }
     }
 
     return
@@ -25,6 +32,34 @@ test "every region in a small box is covered, unless it can't be or has a hole" 
 
 test "a larger region is covered, unless it can't be or has a hole" (sketch: Sketch) {
   check_verdict(sketch.grid, sketch.cells())
+}
+
+// Most regions that can't be covered just have too much of one color, which is easy to see.
+test "a region with even colors is covered, unless it can't be or has a hole" (
+  grid: Grid,
+  seed: u64,
+) {
+  var rng = random.new(seed)
+  box = shapes.rectangle(6, 5)
+  for count in 6..15 {
+    dark = rng.sample(box.filter(model.is_dark), count)
+    light = rng.sample(box.filter(cell => not model.is_dark(cell)), count)
+    check_verdict(grid, box.filter(cell => dark.has(cell) or light.has(cell)))
+  }
+}
+
+fn refusal_text(cells: [Cell]) -> Text {
+  _ = Region(:squares, cells) catch refusal { return "{refusal}" }
+  "accepted"
+}
+
+test "a refusal says where the trouble is" {
+  mutilated = shapes.rectangle(8, 8)[1..63]
+  expect refusal_text(mutilated)
+    == "the region can't be covered: it has 30 neighbors for 32 cells of one color starting at (1, 0)"
+  expect refusal_text(shapes.drawn(".#..#.\n######"))
+    == "the region can't be covered: it has 1 neighbor for 2 cells of one color starting at (1, 0)"
+  expect refusal_text(shapes.drawn("###\n#.#\n###")) == "the region has a hole at (1, 1)"
 }
 
 test "the empty region has one covering, with no tiles" {
