@@ -15,6 +15,15 @@ pub type Cell = grid.Cell
 pub type Point = grid.Point
 pub type Tile = grid.Tile
 pub type Bottleneck = bottleneck.Bottleneck
+pub type Direction = heights.Direction
+
+// Turns the two dominoes or three lozenges that surround a point. That raises or lowers the point's
+// height by 4 among squares and by 3 among triangles, and leaves every other height alone.
+pub data Flip { at: Point, direction: Direction }
+
+pub data ImpossibleFlip { flip: Flip }
+
+pub data Corner { point: Point, height: Int }
 
 // has_hole names a missing cell that the region surrounds. It says nothing of whether the region
 // can be covered, but flips might not lead from each of its coverings to every other.
@@ -34,11 +43,17 @@ Refusal is Shown {
   }
 }
 
+ImpossibleFlip is Shown {
+  fn text(self) -> Text { "no tiles can flip {@flip.direction.name} at {@flip.at}" }
+}
+
 // A set of cells that has no holes, and has at least one covering.
 pub type Region { mesh: Frozen<Mesh>, bounds: extremes.Extremes }
 
 // One way to cover a region. It shares the region's layout, so a copy only costs its heights.
 pub type Covering { mesh: Frozen<Mesh>, heights: List<Int> }
+
+pub Covering is Equal
 
 // The cells may come in any order, and one that's repeated counts once. They may form several
 // pieces, and may touch at corners.
@@ -71,3 +86,49 @@ pub fn Covering.tiles(self) -> List<Tile> { heights.tiles(@mesh, @heights) }
 pub fn Covering.tile_at(self, cell: Cell) -> Tile? {
   heights.tile_on(@mesh, @heights, try @mesh.face_at(cell))
 }
+
+// Returns the height of every corner, in reading order. Going clockwise around a dark cell, it
+// rises by 1 along each side that no tile lies across. The first corner of each piece is at 0.
+// Where the region is pinched, a point is listed once for each part that meets there, since they
+// can differ.
+pub fn Covering.height_map(self) -> List<Corner> {
+  var corners = List.filled_by(@heights.size, node => @corner(node))
+  corners.sort_by(corner => (corner.point.y, corner.point.x))
+  corners
+}
+
+// Returns a cell's part of the height map, in the order of Grid.corners, or none if the cell is
+// outside the region.
+pub fn Covering.corners_of(self, cell: Cell) -> List<Corner>? {
+  face = @mesh.faces[try @mesh.face_at(cell)]
+  face.corners[..@mesh.grid.side_count].map(node => @corner(node))
+}
+
+fn Covering.corner(self, node: Size) -> Corner {
+  Corner { point: @mesh.points[node], height: @heights[node] }
+}
+
+// Returns the flips that are possible now, in reading order.
+pub fn Covering.flips(self) -> List<Flip> {
+  var found = List<Flip>()
+  for node in 0..@mesh.links.size {
+    for direction in Direction.all {
+      if heights.can_flip(@mesh, @heights, node, direction) {
+        found.push(Flip { at: @mesh.points[node], direction })
+      }
+    }
+  }
+
+  found
+}
+
+// Makes a flip. If it isn't possible, nothing changes.
+pub fn Covering.flip(edit self, flip: Flip) fails ImpossibleFlip {
+  node = @mesh.inner_node_at(flip.at) else fail ImpossibleFlip { flip }
+  if not heights.try_flip(@mesh, edit @heights, node, flip.direction) {
+    fail ImpossibleFlip { flip }
+  }
+}
+
+// Returns the flip that undoes this one.
+pub fn Flip.reversed(self) -> Flip { Flip { at: @at, direction: @direction.reversed() } }

@@ -7,6 +7,30 @@
 import ./grid { Tile }
 import ./mesh { Mesh }
 
+pub type Direction = up | down
+
+pub fn Direction.reversed(self) -> Direction {
+  if self is :up { :down } else { :up }
+}
+
+// A flip turns the tiles that fill the cells around an inner node, and changes only that node's
+// height. It can go up if tiles cross all the sides that lead to the node, and down if they cross
+// all those that lead away.
+pub fn can_flip(mesh: Mesh, heights: [Int], node: Int, direction: Direction) -> Bool {
+  links = mesh.links[node]
+  match direction {
+    :up => links.before.all(other => heights[other] > heights[node])
+    :down => links.after.all(other => heights[other] < heights[node])
+  }
+}
+
+// Makes a flip if it's possible, and returns whether it was.
+pub fn try_flip(mesh: Mesh, edit heights: [Int], node: Int, direction: Direction) -> Bool {
+  if not can_flip(mesh, heights, node, direction) { return false }
+  heights[node] += if direction is :up { mesh.grid.side_count } else { -mesh.grid.side_count }
+  true
+}
+
 // Whether a tile lies across a side.
 pub fn is_crossed(mesh: Mesh, heights: [Int], face: Int, side: Int) -> Bool {
   (from, to) = mesh.ends(face, side)

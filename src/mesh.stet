@@ -27,6 +27,8 @@ pub type Mesh {
   face_numbers: Map<Cell, Size>,
 }
 
+pub Mesh is Equal
+
 // The cells may come in any order, and one that's repeated counts once.
 pub fn Mesh.new(grid: Grid, cells: [Cell]) -> Mesh {
   var ordered = cells.sorted_by(cell => (cell.y, cell.x))
@@ -41,6 +43,13 @@ pub fn Mesh.new(grid: Grid, cells: [Cell]) -> Mesh {
 }
 
 pub fn Mesh.face_at(self, cell: Cell) -> Size? { try @face_numbers.get(cell) }
+
+// Returns the inner node at a point. Only the border has points with more than one node.
+pub fn Mesh.inner_node_at(self, point: Point) -> Size? {
+  inner = @points[..@links.size]
+  node = inner.partition_point(each => (each.y, each.x) < (point.y, point.x))
+  if node < inner.size and inner[node] == point { node } else { none }
+}
 
 pub fn Mesh.is_inner(self, node: Int) -> Bool { node < @links.size }
 

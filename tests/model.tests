@@ -1,5 +1,6 @@
 // Slow, plain answers to compare the package with. They know nothing of heights, and use only the
 // package's types.
+import random
 import shapes
 import tilings { Cell, Grid, Tile }
 
@@ -10,6 +11,25 @@ pub data Sketch { grid: Grid, gaps: List<(Column, Row)> }
 
 pub fn Sketch.cells(self) -> List<Cell> {
   shapes.rectangle(6, 5).filter(cell => not @gaps.any(((x, y)) => cell == Cell { x, y }))
+}
+
+// Returns a region that can be covered and has no hole. It's a box with some tiles cut out of it,
+// and is often pinched or in pieces.
+pub fn patch(grid: Grid, seed: u64) -> List<Cell> {
+  var rng = random.new(seed)
+  box = shapes.rectangle(6, 5)
+  loop {
+    var cells = copy box
+    for _ in 0..rng.below(7) {
+      cell = box[rng.below(box.size)]
+      other = rng.choice(neighbors(grid, cell)) else continue
+      if cells.has(cell) and cells.has(other) {
+        cells.retain(each => each != cell and each != other)
+      }
+    }
+
+    if enclosed(grid, cells).is_empty() and not coverings(grid, cells).is_empty() { return cells }
+  }
 }
 
 // Returns the cells of a box that are picked by the bits of a number.

@@ -1,0 +1,125 @@
+import shapes
+import tilings {
+  Cell, Corner, Covering, Direction, Flip, Grid, ImpossibleFlip, Point, Region, Tile,
+}
+import ./model
+
+// Returns every covering that flips lead to.
+pub fn explore(start: Covering) -> List<Covering> {
+  var found: List<Covering> = [start], seen = Set.of([start.tiles()]), done = 0
+  while done < found.size {
+    for flip in found[done].flips() {
+      var next = found[done]
+      next.flip(flip)
+      if seen.add(next.tiles()) { found.push(next) }
+    }
+
+    done += 1
+  }
+
+  found
+}
+
+test "a flip turns two dominoes" {
+  region = Region(:squares, shapes.rectangle(2, 2))
+  [a, b, c, d] = region.cells() else panic("there are four cells")
+  var covering = region.lowest()
+  flip = Flip { at: Point { x: 1, y: 1 }, direction: :up }
+  expect covering.tiles() == [Tile(a, b), Tile(c, d)] and covering.flips() == [flip]
+  expect covering.height_map().map(corner => corner.height) == [0, 1, 0, -1, -2, -1, 0, 1, 0]
+
+  covering.flip(flip)
+  expect covering.tiles() == [Tile(a, c), Tile(b, d)] and covering == region.highest()
+  expect covering.height_map()[4] == Corner { point: flip.at, height: 2 }
+
+  covering.flip(flip.reversed())
+  expect covering == region.lowest()
+}
+
+test "flips lead to every covering, and to nothing else" (grid: Grid, seed: u64) {
+  cells = model.patch(grid, seed)
+  reached = explore(Region(grid, cells).lowest())
+  expected = model.coverings(grid, cells)
+  expect reached.size == expected.size
+  for covering in reached {
+    expect model.covers(grid, cells, covering.tiles()) and expected.has(Set.of(covering.tiles()))
+  }
+}
+
+test "flips lead to all of a hexagon's coverings" {
+  expect explore(Region(:triangles, shapes.hexagon(3, 3, 3)).highest()).size == 980
+}
+
+test "every covering lies between the lowest and the highest" (grid: Grid, seed: u64) {
+  region = Region(grid, model.patch(grid, seed))
+  (low, high) = (region.lowest().height_map(), region.highest().height_map())
+  for covering in explore(region.lowest()) {
+    for i, corner in covering.height_map() {
+      expect low[i].height <= corner.height <= high[i].height
+    }
+  }
+}
+
+test "a flip changes only its own point and the tiles around it" (
+  grid: Grid,
+  seed: u64,
+  picks: List<u8>,
+) {
+  var covering = Region(grid, model.patch(grid, seed)).highest()
+  for pick in picks {
+    flips = covering.flips()
+    if flips.is_empty() { break }
+    flip = flips[Int(pick) % flips.size]
+    before = covering
+    covering.flip(flip)
+
+    added = Set.of(covering.tiles()).difference(Set.of(before.tiles()))
+    expect added.size == if grid is :squares { 2 } else { 3 }
+    expect added.all(tile => [tile.dark, tile.light].all(cell => grid.corners(cell).has(flip.at)))
+
+    rise = if flip.direction is :up { grid.side_count } else { -grid.side_count }
+    expect covering.height_map() == before.height_map().map(corner => {
+      if corner.point == flip.at {
+        Corner { ..corner, height: corner.height + rise }
+      } else {
+        corner
+      }
+    })
+  }
+}
+
+test "a flip that isn't listed fails, and changes nothing" (grid: Grid, seed: u64) {
+  start = Region(grid, model.patch(grid, seed)).lowest()
+  var covering = copy start
+  for cell in shapes.rectangle(10, 8) {
+    for direction in Direction.all {
+      flip = Flip { at: Point { x: cell.x - 1, y: cell.y - 1 }, direction }
+      if start.flips().has(flip) { continue }
+      expect covering.flip(flip) fails ImpossibleFlip { flip }
+      expect covering == start
+    }
+  }
+}
+
+test "the height drops across a tile, and rises by 1 elsewhere" (grid: Grid, seed: u64) {
+  region = Region(grid, model.patch(grid, seed))
+  covering = region.highest()
+  expect covering.corners_of(Cell { x: -1, y: 0 }) is none
+  for cell in region.cells() {
+    corners = covering.corners_of(cell) else panic("the cell is in the region")
+    tile = covering.tile_at(cell) else panic("the cell is in the region")
+    other = grid.corners(if tile.dark == cell { tile.light } else { tile.dark })
+    expect corners.map(corner => corner.point) == grid.corners(cell)
+    for i, from in corners {
+      to = corners[(i + 1) % corners.size]
+      is_crossed = other.has(from.point) and other.has(to.point)
+      expect to.height - from.height == if is_crossed { 1 - grid.side_count } else { 1 }
+    }
+  }
+}
+
+test "a pinched point can have two heights" {
+  covering = Region(:squares, shapes.drawn("###\n#.#\n.##\n.#.")).lowest()
+  pinched = covering.height_map().filter(corner => corner.point == Point { x: 1, y: 2 })
+  expect pinched.map(corner => corner.height).sorted() == [1, 5]
+}
