@@ -7,6 +7,7 @@ import ./src/bottleneck
 import ./src/extremes
 import ./src/grid
 import ./src/heights
+import ./src/laying
 import ./src/mesh { Mesh }
 
 pub type Grid = grid.Grid
@@ -15,6 +16,7 @@ pub type Cell = grid.Cell
 pub type Point = grid.Point
 pub type Tile = grid.Tile
 pub type Bottleneck = bottleneck.Bottleneck
+pub type BadTiles = laying.BadTiles
 pub type Direction = heights.Direction
 
 // Turns the two dominoes or three lozenges that surround a point. That raises or lowers the point's
@@ -78,6 +80,11 @@ pub fn Region.lowest(self) -> Covering { Covering { mesh: @mesh, heights: @bound
 
 // Returns the covering that no other is above at any point.
 pub fn Region.highest(self) -> Covering { Covering { mesh: @mesh, heights: @bounds.highest } }
+
+// Returns the covering that's made of these tiles. They and their cells may come in any order.
+pub fn Region.covering(self, tiles: [Tile]) -> Covering fails BadTiles {
+  Covering { mesh: @mesh, heights: laying.heights_of(@mesh, tiles, @bounds.lowest) }
+}
 
 // Returns the tiles, in the reading order of their dark cells.
 pub fn Covering.tiles(self) -> List<Tile> { heights.tiles(@mesh, @heights) }

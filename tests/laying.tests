@@ -1,0 +1,31 @@
+import shapes
+import tilings { Cell, Grid, Region, Tile }
+import ./flips { explore }
+import ./model
+
+test "a covering is rebuilt from its tiles, in any order" (grid: Grid, seed: u64) {
+  region = Region(grid, model.patch(grid, seed))
+  for covering in explore(region.lowest()) {
+    expect region.covering(covering.tiles()) == covering
+    backward = covering.tiles().reversed().map(tile => Tile { dark: tile.light, light: tile.dark })
+    expect region.covering(backward) == covering
+  }
+}
+
+test "tiles that aren't a covering are refused, with the reason" {
+  region = Region(:squares, shapes.rectangle(2, 2))
+  [a, b, c, d] = region.cells() else panic("there are four cells")
+  beyond = Cell { x: 2, y: 0 }
+  expect region.covering([Tile(a, d), Tile(b, c)]) fails :not_neighbors(Tile(a, d))
+  expect region.covering([Tile(a, a)]) fails :not_neighbors(Tile(a, a))
+  expect region.covering([Tile(b, beyond)]) fails :outside(beyond)
+  expect region.covering([Tile(a, b), Tile(b, d)]) fails :covered_twice(b)
+  expect region.covering([Tile(a, b), Tile(c, d), Tile(a, b)]) fails :covered_twice(a)
+  expect region.covering([Tile(a, b)]) fails :uncovered(c)
+}
+
+test "triangles that meet tip to tip aren't a lozenge" {
+  region = Region(:triangles, shapes.hexagon(1, 1, 1))
+  tile = Tile(Cell { x: 1, y: 0 }, Cell { x: 1, y: 1 })
+  expect region.covering([tile]) fails :not_neighbors(tile)
+}
