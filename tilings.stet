@@ -9,6 +9,7 @@ import ./src/grid
 import ./src/heights
 import ./src/laying
 import ./src/mesh { Mesh }
+import ./src/route
 
 pub type Grid = grid.Grid
 pub type Coordinate = grid.Coordinate
@@ -24,6 +25,8 @@ pub type Direction = heights.Direction
 pub data Flip { at: Point, direction: Direction }
 
 pub data ImpossibleFlip { flip: Flip }
+
+pub data DifferentRegions {}
 
 pub data Corner { point: Point, height: Int }
 
@@ -47,6 +50,10 @@ Refusal is Shown {
 
 ImpossibleFlip is Shown {
   fn text(self) -> Text { "no tiles can flip {@flip.direction.name} at {@flip.at}" }
+}
+
+DifferentRegions is Shown {
+  fn text(self) -> Text { "the coverings are of different regions" }
 }
 
 // A set of cells that has no holes, and has at least one covering.
@@ -135,6 +142,23 @@ pub fn Covering.flip(edit self, flip: Flip) fails ImpossibleFlip {
   if not heights.try_flip(@mesh, edit @heights, node, flip.direction) {
     fail ImpossibleFlip { flip }
   }
+}
+
+// Returns a shortest sequence of flips that turns this covering into another of the same region.
+pub fn Covering.flips_to(self, goal: Covering) -> List<Flip> fails DifferentRegions {
+  if @mesh != goal.mesh { fail DifferentRegions {} }
+  var found = List<Flip>()
+  route.walk(@mesh, @heights, goal.heights, (node, direction) => {
+    found.push(Flip { at: @mesh.points[node], direction })
+  })
+
+  found
+}
+
+// Returns how many flips flips_to would return, without listing them.
+pub fn Covering.distance_to(self, goal: Covering) -> Size fails DifferentRegions {
+  if @mesh != goal.mesh { fail DifferentRegions {} }
+  route.distance(@mesh, @heights, goal.heights)
 }
 
 // Returns the flip that undoes this one.
