@@ -5,6 +5,7 @@ pub module
 import ./src/border
 import ./src/bottleneck
 import ./src/extremes
+import ./src/frozen
 import ./src/grid
 import ./src/heights
 import ./src/laying
@@ -87,6 +88,12 @@ pub fn Region.lowest(self) -> Covering { Covering { mesh: @mesh, heights: @bound
 
 // Returns the covering that no other is above at any point.
 pub fn Region.highest(self) -> Covering { Covering { mesh: @mesh, heights: @bounds.highest } }
+
+// Returns the tiles that all coverings share, in the reading order of their dark cells.
+pub fn Region.frozen_tiles(self) -> List<Tile> { frozen.tiles(@mesh, @bounds) }
+
+// Returns the same tiles, grouped into areas that are joined by their sides.
+pub fn Region.frozen_areas(self) -> List<List<Tile>> { frozen.areas(@mesh, @bounds) }
 
 // Returns the covering that's made of these tiles. They and their cells may come in any order.
 pub fn Region.covering(self, tiles: [Tile]) -> Covering fails BadTiles {

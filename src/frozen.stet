@@ -1,0 +1,42 @@
+// Finds the tiles that all coverings share.
+//
+// It isn't enough for a tile to be in both the lowest and the highest covering, since it may be
+// turned on the way between them and then turned back. A tile is frozen exactly when neither end of
+// the side that it crosses can ever flip.
+
+import ./extremes { Extremes }
+import ./grid { Tile }
+import ./heights
+import ./mesh { Mesh }
+
+fn is_frozen(mesh: Mesh, bounds: Extremes, face: Int) -> Bool {
+  (from, to) = mesh.ends(face, heights.crossed_side(mesh, bounds.lowest, face))
+  bounds.lowest[from] == bounds.highest[from] and bounds.lowest[to] == bounds.highest[to]
+}
+
+pub fn tiles(mesh: Mesh, bounds: Extremes) -> List<Tile> {
+  var found = List<Tile>()
+  for number, face in mesh.faces {
+    if face.cell.is_dark() and is_frozen(mesh, bounds, number) {
+      found.push(heights.tile_on(mesh, bounds.lowest, number))
+    }
+  }
+
+  found
+}
+
+// Groups the frozen tiles into areas that are joined by their sides.
+pub fn areas(mesh: Mesh, bounds: Extremes) -> List<List<Tile>> {
+  is_fixed = List.filled_by(mesh.faces.size, face => is_frozen(mesh, bounds, face))
+  pieces = mesh.pieces((face, side) => {
+    is_fixed[face] and mesh.faces[face].across[side] is some(other) and is_fixed[other]
+  })
+
+  var by_piece = Map<Size, List<Tile>>()
+  for tile in tiles(mesh, bounds) {
+    face = mesh.face_at(tile.dark) else panic("a tile is inside its region")
+    by_piece.get_or_insert(pieces[face], []).push(tile)
+  }
+
+  by_piece.values()
+}
