@@ -2,6 +2,7 @@
 
 pub module
 
+import random { Rng }
 import ./src/border
 import ./src/bottleneck
 import ./src/extremes
@@ -10,6 +11,7 @@ import ./src/grid
 import ./src/heights
 import ./src/laying
 import ./src/mesh { Mesh }
+import ./src/mixing
 import ./src/route
 
 pub type Grid = grid.Grid
@@ -148,6 +150,14 @@ pub fn Covering.flip(edit self, flip: Flip) fails ImpossibleFlip {
   node = @mesh.inner_node_at(flip.at) else fail ImpossibleFlip { flip }
   if not heights.try_flip(@mesh, edit @heights, node, flip.direction) {
     fail ImpossibleFlip { flip }
+  }
+}
+
+// Mixes the covering by random flips. Each sweep tries one flip at each inner point. No number of
+// sweeps makes the result exactly uniform.
+pub fn Covering.shuffle(edit self, edit rng: Rng, sweeps: Size) {
+  for _ in 0..sweeps {
+    mixing.sweep(@mesh, edit @heights, mixing.toss(@mesh, edit rng))
   }
 }
 

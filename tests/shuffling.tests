@@ -1,0 +1,42 @@
+import random
+import shapes
+import tilings { Grid, Region, Tile }
+import ./model
+
+// Pearson's statistic for the counts, against equal shares for this many outcomes.
+pub fn chi_squared(counts: Map<List<Tile>, Int>, outcomes: Int) -> F64 {
+  share = F64(counts.values().sum()) / F64(outcomes)
+  var total = F64(outcomes - counts.size) * share
+  for _, count in counts { total += (F64(count) - share).powi(2) / share }
+  total
+}
+
+test "every cell is covered once after every sweep" (grid: Grid, seed: u64) {
+  cells = model.patch(grid, seed)
+  var covering = Region(grid, cells).lowest(), rng = random.new(seed)
+  for _ in 0..20 {
+    covering.shuffle(edit rng, 1)
+    expect model.covers(grid, cells, covering.tiles())
+  }
+}
+
+test "the same random numbers give the same shuffle, however it's split up" (seed: u64) {
+  region = Region(:triangles, shapes.hexagon(6, 6, 6))
+  var whole = region.lowest(), split = region.lowest()
+  var first = random.new(seed), second = random.new(seed)
+  whole.shuffle(edit first, 30)
+  for sweeps in [10, 0, 20] { split.shuffle(edit second, sweeps) }
+  expect whole == split and whole != region.lowest()
+}
+
+test "a long shuffle visits all the coverings about equally" {
+  var covering = Region(:squares, shapes.rectangle(4, 4)).highest(), rng = random.new(1)
+  var counts = Map<List<Tile>, Int>()
+  for _ in 0..3600 {
+    covering.shuffle(edit rng, 30)
+    counts.increment(covering.tiles())
+  }
+
+  // With 36 outcomes, a fair draw passes 67 once in a thousand tries.
+  expect counts.size == 36 and chi_squared(counts, 36) < 67.0
+}
