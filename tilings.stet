@@ -5,6 +5,7 @@ pub module
 import random { Rng }
 import ./src/border
 import ./src/bottleneck
+import ./src/coupling
 import ./src/extremes
 import ./src/frozen
 import ./src/grid
@@ -67,6 +68,11 @@ pub type Covering { mesh: Frozen<Mesh>, heights: List<Int> }
 
 pub Covering is Equal
 
+// uniform holds a covering that's as likely as any other. unmet means that the limit on sweeps came
+// before the runs from the lowest and highest coverings met. It holds the lower run's covering,
+// which is a proper one, but is biased.
+pub type Sample = uniform(Covering) | unmet(Covering)
+
 // The cells may come in any order, and one that's repeated counts once. They may form several
 // pieces, and may touch at corners.
 pub fn Region.new(grid: Grid, cells: [Cell]) -> Region fails Refusal {
@@ -96,6 +102,18 @@ pub fn Region.frozen_tiles(self) -> List<Tile> { frozen.tiles(@mesh, @bounds) }
 
 // Returns the same tiles, grouped into areas that are joined by their sides.
 pub fn Region.frozen_areas(self) -> List<List<Tile>> { frozen.areas(@mesh, @bounds) }
+
+// Draws a covering by coupling from the past, starting at most max_sweeps ago. That takes less than
+// six times as long as a shuffle of max_sweeps. Without a limit, it goes on until the runs meet.
+//
+// After an unmet sample, try the same seed with a higher limit. Trying other seeds until one is
+// quick enough would favor the coverings that are quick to reach.
+pub fn Region.sample(self, seed: u64, max_sweeps: Size? = none) -> Sample {
+  runs = coupling.couple(@mesh, @bounds, seed, max_sweeps)
+  has_met = runs.low == runs.high
+  covering = Covering { mesh: @mesh, heights: runs.low }
+  if has_met { :uniform(covering) } else { :unmet(covering) }
+}
 
 // Returns the covering that's made of these tiles. They and their cells may come in any order.
 pub fn Region.covering(self, tiles: [Tile]) -> Covering fails BadTiles {
@@ -154,7 +172,7 @@ pub fn Covering.flip(edit self, flip: Flip) fails ImpossibleFlip {
 }
 
 // Mixes the covering by random flips. Each sweep tries one flip at each inner point. No number of
-// sweeps makes the result exactly uniform.
+// sweeps makes the result exactly uniform, so for that use Region.sample.
 pub fn Covering.shuffle(edit self, edit rng: Rng, sweeps: Size) {
   for _ in 0..sweeps {
     mixing.sweep(@mesh, edit @heights, mixing.toss(@mesh, edit rng))

@@ -1,0 +1,68 @@
+import random
+import shapes
+import tilings { Covering, Grid, Region, Tile }
+import ./flips { explore }
+import ./model
+import ./shuffling { chi_squared }
+
+fn uniform(region: Region, seed: u64) -> Covering {
+  :uniform(covering) = region.sample(seed) else panic("there was no limit")
+  covering
+}
+
+// Shuffles a covering with the numbers that a seed gives to the last sweeps before the present.
+fn replayed(start: Covering, seed: u64, sweeps: Size) -> Covering {
+  var covering = copy start
+  for age in reverse 0..sweeps {
+    var rng = random.stream(seed, age)
+    covering.shuffle(edit rng, 1)
+  }
+
+  covering
+}
+
+test "a sample is labeled uniform exactly when every covering leads to it" (
+  grid: Grid,
+  seed: u64,
+  limit: u8,
+) {
+  region = Region(grid, model.patch(grid, seed))
+  sweeps = Int(limit) % 40
+  ends = explore(region.lowest()).map(start => replayed(start, seed, sweeps))
+  match region.sample(seed, sweeps) {
+    :uniform(covering) => expect ends.all(end => end == covering)
+    :unmet(covering) => {
+      expect ends.any(end => end != covering)
+      expect model.covers(grid, region.cells(), covering.tiles())
+    }
+  }
+}
+
+test "a limit never changes which covering is labeled uniform" (seed: u64) {
+  region = Region(:triangles, shapes.hexagon(2, 3, 2))
+  expected = uniform(region, seed)
+  expect region.sample(seed, 1) is :unmet(_) and region.sample(seed, 10_000) == :uniform(expected)
+  for limit in 0..40 {
+    if region.sample(seed, limit) is :uniform(covering) { expect covering == expected }
+  }
+}
+
+test "a region with one covering needs no sweeps" {
+  region = Region(each(Grid.all), each(shapes.rectangle(0, 0), shapes.rectangle(6, 1)))
+  expect region.sample(7, 0) == :uniform(region.lowest())
+}
+
+// A fair draw passes each bound once in a thousand tries.
+test "all coverings are drawn equally often" {
+  (grid, cells, outcomes, bound) = each(
+    (Grid.squares, shapes.rectangle(3, 2), 3, 13.8),
+    (Grid.squares, shapes.rectangle(4, 4), 36, 66.6),
+    (Grid.squares, shapes.drawn("###..\n###..\n...##\n...##"), 6, 20.5),
+    (Grid.triangles, shapes.hexagon(2, 2, 2), 20, 43.8),
+  )
+
+  region = Region(grid, cells)
+  var counts = Map<List<Tile>, Int>()
+  for seed in 0..4000 { counts.increment(uniform(region, u64(seed)).tiles()) }
+  expect counts.size == outcomes and chi_squared(counts, outcomes) < bound
+}
