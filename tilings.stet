@@ -39,13 +39,12 @@ pub data Corner { point: Point, height: Int }
 pub type Refusal = no_covering(Bottleneck) | has_hole(Cell)
 
 Refusal is Shown {
-  fn text(self) -> Text {
+  fn text(self) -> LogLine {
     match self {
       :no_covering(reason) => {
-        cells = reason.cells.size.with_noun("cell", "cells")
-        neighbors = reason.neighbors.size.with_noun("neighbor", "neighbors")
-        place = reason.cells.first().map(cell => " starting at {cell}") else ""
-        "the region can't be covered: it has {neighbors} for {cells} of one color{place}"
+        (need, have) = (reason.cells.size, reason.neighbors.size)
+        first = reason.cells.first() else return "no covering exists"
+        "no covering exists: some cells, from {first} on, outnumber their neighbors {need} to {have}"
       }
       :has_hole(cell) => "the region has a hole at {cell}"
     }
@@ -53,11 +52,11 @@ Refusal is Shown {
 }
 
 ImpossibleFlip is Shown {
-  fn text(self) -> Text { "no tiles can flip {@flip.direction.name} at {@flip.at}" }
+  fn text(self) -> LogLine { "no tiles can flip {@flip.direction.name} at {@flip.at}" }
 }
 
 DifferentRegions is Shown {
-  fn text(self) -> Text { "the coverings are of different regions" }
+  fn text(self) -> LogLine { "the coverings are of different regions" }
 }
 
 // A set of cells that has no holes, and has at least one covering.

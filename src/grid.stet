@@ -25,11 +25,11 @@ pub data Point { x: Int, y: Int }
 pub data Tile { dark: Cell, light: Cell }
 
 Cell is Shown {
-  fn text(self) -> Text { "({@x}, {@y})" }
+  fn text(self) -> LogLine { "({@x}, {@y})" }
 }
 
 Point is Shown {
-  fn text(self) -> Text { "({@x}, {@y})" }
+  fn text(self) -> LogLine { "({@x}, {@y})" }
 }
 
 pub fn Cell.is_dark(self) -> Bool { (@x + @y).floor_mod(2) == 0 }
@@ -50,6 +50,21 @@ pub fn Grid.touches(self, a: Cell, b: Cell) -> Bool {
 // neighbors go along their shared side in the same direction.
 pub fn Grid.corners(self, cell: Cell) -> List<Point> {
   List.filled_by(@side_count, corner => @corner(cell, corner))
+}
+
+// Returns the points around a tile, clockwise, for drawing it. A domino has six, since it has one
+// in the middle of each long side.
+pub fn Grid.outline(self, tile: Tile) -> List<Point> {
+  require @touches(tile.dark, tile.light)
+
+  Tile { dark, light } = Tile(tile.dark, tile.light)
+  sides = List.filled_by(@side_count, side => @neighbor(dark, side))
+  shared = sides.find(light) else panic("cells that touch are neighbors")
+
+  // Each cell's part starts at the shared side and stops short of it.
+  count = @side_count
+  List.filled_by(count - 1, i => @corner(dark, (shared + 1 + i) % count))
+    + List.filled_by(count - 1, i => @corner(light, (@opposite(shared) - i).floor_mod(count)))
 }
 
 internal fn Grid.corner(self, cell: Cell, corner: Int) -> Point {

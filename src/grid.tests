@@ -30,3 +30,23 @@ test "a tile is the same whichever cell comes first" {
   (a, b) = (Cell { x: -1, y: 0 }, Cell { x: 0, y: 0 })
   expect Tile(a, b) == Tile { dark: b, light: a } and Tile(b, a) == Tile(a, b)
 }
+
+test "an outline goes clockwise around both of a tile's cells" {
+  grid = each(Grid.all)
+  cell = Cell { x: 0, y: each(0, 1) }
+  for side in 0..grid.side_count {
+    other = grid.neighbor(cell, side) else panic("the cell is far from the edge")
+    points = grid.outline(Tile { dark: cell, light: other })
+    expect points.size == 2 * grid.side_count - 2
+    expect Set.of(points) == Set.of(grid.corners(cell) + grid.corners(other))
+
+    // By the shoelace formula. In these units a cell's area is 1 on either grid.
+    var twice_area = 0
+    for i, from in points {
+      to = points[(i + 1) % points.size]
+      twice_area += from.x * to.y - to.x * from.y
+    }
+
+    expect twice_area == 4
+  }
+}

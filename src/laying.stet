@@ -6,7 +6,7 @@ import ./mesh { Mesh }
 pub type BadTiles = not_neighbors(Tile) | outside(Cell) | covered_twice(Cell) | uncovered(Cell)
 
 BadTiles is Shown {
-  fn text(self) -> Text {
+  fn text(self) -> LogLine {
     match self {
       :not_neighbors(tile) => "the cells {tile.dark} and {tile.light} don't share a side"
       :outside(cell) => "the cell {cell} is outside the region"

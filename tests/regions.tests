@@ -56,9 +56,9 @@ fn refusal_text(cells: [Cell]) -> Text {
 test "a refusal says where the trouble is" {
   mutilated = shapes.rectangle(8, 8)[1..63]
   expect refusal_text(mutilated)
-    == "the region can't be covered: it has 30 neighbors for 32 cells of one color starting at (1, 0)"
+    == "no covering exists: some cells, from (1, 0) on, outnumber their neighbors 32 to 30"
   expect refusal_text(shapes.drawn(".#..#.\n######"))
-    == "the region can't be covered: it has 1 neighbor for 2 cells of one color starting at (1, 0)"
+    == "no covering exists: some cells, from (1, 0) on, outnumber their neighbors 2 to 1"
   expect refusal_text(shapes.drawn("###\n#.#\n###")) == "the region has a hole at (1, 1)"
 }
 
