@@ -7,28 +7,30 @@
 import ./grid { Tile }
 import ./mesh { Mesh }
 
-pub type Direction = up | down
+pub type Direction = down | up
 
 pub fn Direction.reversed(self) -> Direction {
   if self is :up { :down } else { :up }
 }
 
+fn Direction.sign(self) -> Int { 2 * Int(self) - 1 }
+
 // A flip turns the tiles that fill the cells around an inner node, and changes only that node's
 // height. It can go up if tiles cross all the sides that lead to the node, and down if they cross
 // all those that lead away.
-pub fn can_flip(mesh: Mesh, heights: [Int], node: Int, direction: Direction) -> Bool {
-  links = mesh.links[node]
-  match direction {
-    :up => links.before.all(other => heights[other] > heights[node])
-    :down => links.after.all(other => heights[other] < heights[node])
-  }
+//
+// Coins can't be predicted, so this and try_flip have no branch that depends on the direction.
+pub inline fn can_flip(mesh: Mesh, heights: [Int], node: Int, direction: Direction) -> Bool {
+  others = mesh.links[node][Int(direction)]
+  needed = heights[node] + direction.sign() * (mesh.grid.side_count - 1)
+  (heights[others[0]] == needed) & (heights[others[1]] == needed) & (heights[others[2]] == needed)
 }
 
 // Makes a flip if it's possible, and returns whether it was.
-pub fn try_flip(mesh: Mesh, edit heights: [Int], node: Int, direction: Direction) -> Bool {
-  if not can_flip(mesh, heights, node, direction) { return false }
-  heights[node] += if direction is :up { mesh.grid.side_count } else { -mesh.grid.side_count }
-  true
+pub inline fn try_flip(mesh: Mesh, edit heights: [Int], node: Int, direction: Direction) -> Bool {
+  is_possible = can_flip(mesh, heights, node, direction)
+  heights[node] += Int(is_possible) * direction.sign() * mesh.grid.side_count
+  is_possible
 }
 
 // Whether a tile lies across a side.

@@ -12,9 +12,12 @@ import ./grid { Cell, Grid, Point }
 // it's on the border. A triangle doesn't use the last entries.
 pub data Face { cell: Cell, corners: [Size; 4], across: [Size?; 4] }
 
-// The nodes that are one side away from an inner node, by which way that side runs. Among squares
-// there are only two of each kind, so one is repeated.
-pub data Links { before: [Size; 3], after: [Size; 3] }
+// The nodes that are one side away from an inner node: first those that its sides lead to, and then
+// those that lead to it. Among squares there are only two of each kind, so one is repeated.
+pub type Links = [[Size; 3]; 2]
+
+pub const after = 0
+pub const before = 1
 
 pub type Mesh {
   pub readonly grid: Grid,
@@ -147,7 +150,7 @@ fn find_nodes(grid: Grid, faces: [Face], first_slots: [Size]) -> List<Node> {
 
 // Every side at an inner node belongs to one dark face, so those are the only ones to visit.
 fn link_nodes(grid: Grid, faces: [Face], inner_count: Size) -> List<Links> {
-  var links = List.filled(inner_count, Links { before: [0; 3], after: [0; 3] })
+  var links = List<Links>.filled(inner_count, [[0; 3]; 2])
   var counts = List.filled(inner_count, 0)
   for face in faces {
     if not face.cell.is_dark() { continue }
@@ -158,8 +161,8 @@ fn link_nodes(grid: Grid, faces: [Face], inner_count: Size) -> List<Links> {
 
       // Filling the later entries too leaves a repeat in any that no other face replaces.
       for entry in counts[node]..3 {
-        links[node].before[entry] = face.corners[side]
-        links[node].after[entry] = face.corners[grid.following(corner)]
+        links[node][before][entry] = face.corners[side]
+        links[node][after][entry] = face.corners[grid.following(corner)]
       }
 
       counts[node] += 1

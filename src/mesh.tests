@@ -13,9 +13,9 @@ test "the middle of a block is linked to all the nodes around it" {
 
   mesh = Mesh(grid, cells)
   expect mesh.links.size == 1 and mesh.points[0] == Point { x: around / 2 - 1, y: 1 }
-  before = Set.of(mesh.links[0].before)
-  after = Set.of(mesh.links[0].after)
-  expect before.size == around / 2 and after.size == around / 2 and not before.has_any(after)
+  sources = Set.of(mesh.links[0][before])
+  targets = Set.of(mesh.links[0][after])
+  expect sources.size == around / 2 and targets.size == around / 2 and not sources.has_any(targets)
 }
 
 test "cells that meet only at a corner don't share a node or a piece" {

@@ -29,7 +29,7 @@ pub fn walk(mesh: Mesh, start: [Int], goal: [Int], visit: fn(Size, Direction)) {
     visit(node, direction)
 
     // The node can't go further until its neighbors have flipped, and they will queue it again.
-    for others in [mesh.links[node].before, mesh.links[node].after] {
+    for others in mesh.links[node] {
       for other in others {
         if mesh.is_inner(other) and not replace(edit is_queued[other], true) {
           queue.push_back(other)
