@@ -88,7 +88,7 @@ pub fn Region.new(grid: Grid, cells: [Cell]) -> Region fails Refusal {
 pub fn Region.grid(self) -> Grid { @mesh.grid }
 
 // Returns the cells in reading order.
-pub fn Region.cells(self) -> List<Cell> { @mesh.faces.map(face => face.cell) }
+pub fn Region.cells(self) -> List<Cell> { @mesh.cells() }
 
 // Returns the covering that no other is below at any point.
 pub fn Region.lowest(self) -> Covering { Covering { mesh: @mesh, heights: @bounds.lowest } }

@@ -5,6 +5,8 @@
 // joined by sides around it, each group of them has its own node there. So a region that's pinched
 // at a corner behaves as if it had been pulled slightly apart.
 
+part soundness
+
 import graph { UnionFind }
 import ./grid { Cell, Grid, Point }
 
@@ -34,16 +36,25 @@ pub Mesh is Equal
 
 // The cells may come in any order, and one that's repeated counts once.
 pub fn Mesh.new(grid: Grid, cells: [Cell]) -> Mesh {
+  claim result.is_sound() and result.grid == grid
+  claim every cell: Cell { result.cells().has(cell) == cells.has(cell) }
+
   var ordered = cells.sorted_by(cell => (cell.y, cell.x))
   ordered.dedup()
+  prove every cell: Cell { ordered.has(cell) == cells.has(cell) }
   var face_numbers = Map<Cell, Size>()
   for number, cell in ordered { face_numbers[cell] = number }
 
   var faces = ordered.map(cell => unnumbered_face(grid, cell, face_numbers))
   (points, inner_count) = number_corners(grid, edit faces)
-  links = link_nodes(grid, faces, inner_count)
-  Mesh { grid, faces, points, links, face_numbers }
+  prove faces.map(face => face.cell) == ordered
+  (links, fans) = link_nodes(grid, faces, inner_count)
+  mesh = Mesh { grid, faces, points, links, face_numbers }
+  if not mesh.check_sides() or not mesh.check_links(fans) { panic("the mesh was built wrongly") }
+  mesh
 }
+
+pub fn Mesh.cells(self) -> List<Cell> { @faces.map(face => face.cell) }
 
 pub fn Mesh.face_at(self, cell: Cell) -> Size? { try @face_numbers.get(cell) }
 
@@ -78,6 +89,8 @@ pub fn Mesh.pieces(self, is_open: fn(Int, Int) -> Bool) -> List<Size> {
 }
 
 fn unnumbered_face(grid: Grid, cell: Cell, face_numbers: Map<Cell, Size>) -> Face {
+  claim result.cell == cell
+
   var across: [Size?; 4] = [none; 4]
   for side in 0..grid.side_count {
     if grid.neighbor(cell, side) is some(other) and face_numbers.get(other) is some(number) {
@@ -95,6 +108,8 @@ data Node { slot: Size, point: Point, is_on_border: Bool }
 
 // Fills in the faces' corners. Returns each node's point, and the number of inner nodes.
 fn number_corners(grid: Grid, edit faces: [Face]) -> (List<Point>, Size) {
+  claim every number, face in faces { face.cell == (old faces)[number].cell }
+
   first_slots = join_corners(grid, faces)
   var nodes = find_nodes(grid, faces, first_slots)
   nodes.sort_by(node => (node.is_on_border, node.point.y, node.point.x))
@@ -148,11 +163,14 @@ fn find_nodes(grid: Grid, faces: [Face], first_slots: [Size]) -> List<Node> {
   nodes
 }
 
+// The face that each entry of a node's links came from.
+type Fan = [Size; 3]
+
 // Every side at an inner node belongs to one dark face, so those are the only ones to visit.
-fn link_nodes(grid: Grid, faces: [Face], inner_count: Size) -> List<Links> {
+fn link_nodes(grid: Grid, faces: [Face], inner_count: Size) -> (List<Links>, List<Fan>) {
   var links = List<Links>.filled(inner_count, [[0; 3]; 2])
-  var counts = List.filled(inner_count, 0)
-  for face in faces {
+  var fans = List<Fan>.filled(inner_count, [0; 3]), counts = List.filled(inner_count, 0)
+  for number, face in faces {
     if not face.cell.is_dark() { continue }
     for side in 0..grid.side_count {
       corner = grid.following(side)
@@ -163,11 +181,12 @@ fn link_nodes(grid: Grid, faces: [Face], inner_count: Size) -> List<Links> {
       for entry in counts[node]..3 {
         links[node][before][entry] = face.corners[side]
         links[node][after][entry] = face.corners[grid.following(corner)]
+        fans[node][entry] = number
       }
 
       counts[node] += 1
     }
   }
 
-  links
+  (links, fans)
 }

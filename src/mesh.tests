@@ -33,3 +33,18 @@ test "each corner's node is at that corner" (grid: Grid, marks: [Bool; 20]) {
     }
   }
 }
+
+test "the check notices a mesh that was built wrongly" {
+  var mesh = Mesh(:squares, shapes.rectangle(2, 2))
+  fans: List<Fan> = [[0, 3, 3]]
+  expect mesh.check_sides() and mesh.check_links(fans)
+  match each(0..5) {
+    0 => mesh.faces[0].across[1] = none
+    1 => mesh.faces[0].across[1] = 2
+    2 => mesh.faces[3].cell = Cell { x: 5, y: 5 }
+    3 => mesh.faces[1].corners[0] = 1
+    else => mesh.links[0][before][2] = 1
+  }
+
+  expect not mesh.check_sides() or not mesh.check_links(fans)
+}

@@ -1,0 +1,91 @@
+// What the proofs need to know about a mesh. How a mesh is built isn't proved, so each is checked
+// once, when it's made.
+
+part of mesh
+
+pub spec fn Mesh.is_sound(self) -> Bool {
+  @links.size <= @points.size
+    and (every face in 0..@faces.size { @face_at(@faces[face].cell) == face })
+    and (every face in 0..@faces.size {
+      every side in 0..@grid.side_count { @is_sound_side(face, side) }
+    })
+    and every node in 0..@links.size {
+      every entry in 0..3 {
+        @has_side(@links[node][before][entry], node) and @has_side(node, @links[node][after][entry])
+      }
+    }
+}
+
+pub spec fn Mesh.has_side(self, from: Int, to: Int) -> Bool {
+  any face in 0..@faces.size {
+    any side in 0..@grid.side_count { @ends(face, side).0 == from and @ends(face, side).1 == to }
+  }
+}
+
+// A side is among the links of each inner node that it touches. Either it's on the border and
+// touches none, or the face across it is a neighbor that has the same side.
+pub fn Mesh.is_sound_side(self, face: Int, side: Int) -> Bool {
+  (from, to) = @ends(face, side)
+  if from == to or from >= @points.size or to >= @points.size { return false }
+  if @is_inner(from) and not lists(@links[from][after], to) { return false }
+  if @is_inner(to) and not lists(@links[to][before], from) { return false }
+
+  other = @faces[face].across[side] else return not @is_inner(from) and not @is_inner(to)
+  back = @grid.opposite(side)
+  other < @faces.size
+    and @grid.touches(@faces[face].cell, @faces[other].cell)
+    and @faces[other].across[back] == face
+    and @ends(other, back) == (from, to)
+}
+
+fn lists(nodes: [Size; 3], node: Size) -> Bool {
+  nodes[0] == node or nodes[1] == node or nodes[2] == node
+}
+
+fn Mesh.check_sides(self) -> Bool {
+  claim if result {
+    every face in 0..@faces.size {
+      @face_at(@faces[face].cell) == face
+        and every side in 0..@grid.side_count { @is_sound_side(face, side) }
+    }
+  }
+
+  for face in 0..@faces.size {
+    if @face_at(@faces[face].cell) != face { return false }
+    for side in 0..@grid.side_count {
+      if not @is_sound_side(face, side) { return false }
+    }
+  }
+
+  true
+}
+
+fn Mesh.check_links(self, fans: [Fan]) -> Bool {
+  claim if result {
+    @links.size <= @points.size and every node in 0..@links.size {
+      every entry in 0..3 {
+        @has_side(@links[node][before][entry], node) and @has_side(node, @links[node][after][entry])
+      }
+    }
+  }
+
+  for node, links in @links {
+    for entry in 0..3 {
+      face = fans[node][entry]
+      if not @face_has_side(face, links[before][entry], node) { return false }
+      if not @face_has_side(face, node, links[after][entry]) { return false }
+    }
+  }
+
+  @links.size <= @points.size
+}
+
+fn Mesh.face_has_side(self, face: Size, from: Size, to: Size) -> Bool {
+  claim if result { @has_side(from, to) }
+
+  for side in 0..@grid.side_count {
+    if @ends(face, side) == (from, to) { return true }
+  }
+
+  false
+}
