@@ -61,9 +61,11 @@ DifferentRegions is Shown {
 
 // A set of cells that has no holes, and has at least one covering.
 pub type Region { mesh: Frozen<Mesh>, bounds: extremes.Extremes }
+  claim @bounds.fit(@mesh)
 
 // One way to cover a region. It shares the region's layout, so a copy only costs its heights.
 pub type Covering { mesh: Frozen<Mesh>, heights: List<Int> }
+  claim heights.fit(@mesh, @heights)
 
 pub Covering is Equal
 
@@ -75,6 +77,10 @@ pub type Sample = uniform(Covering) | unmet(Covering)
 // The cells may come in any order, and one that's repeated counts once. They may form several
 // pieces, and may touch at corners.
 pub fn Region.new(grid: Grid, cells: [Cell]) -> Region fails Refusal {
+  claim if succeeds {
+    result.grid() == grid and every cell: Cell { result.cells().has(cell) == cells.has(cell) }
+  }
+
   mesh = Mesh(grid, cells)
   border_heights = border.heights(mesh) catch hole { fail Refusal.has_hole(hole.cell) }
   bounds = extremes.find(mesh, border_heights) catch reason {
@@ -90,11 +96,24 @@ pub fn Region.grid(self) -> Grid { @mesh.grid }
 // Returns the cells in reading order.
 pub fn Region.cells(self) -> List<Cell> { @mesh.cells() }
 
+// Whether a covering is one of this region's.
+pub spec fn Region.owns(self, covering: Covering) -> Bool {
+  covering.grid() == @grid() and covering.cells() == @cells()
+}
+
 // Returns the covering that no other is below at any point.
-pub fn Region.lowest(self) -> Covering { Covering { mesh: @mesh, heights: @bounds.lowest } }
+pub fn Region.lowest(self) -> Covering {
+  claim @owns(result)
+
+  Covering { mesh: @mesh, heights: @bounds.lowest }
+}
 
 // Returns the covering that no other is above at any point.
-pub fn Region.highest(self) -> Covering { Covering { mesh: @mesh, heights: @bounds.highest } }
+pub fn Region.highest(self) -> Covering {
+  claim @owns(result)
+
+  Covering { mesh: @mesh, heights: @bounds.highest }
+}
 
 // Returns the tiles that all coverings share, in the reading order of their dark cells.
 pub fn Region.frozen_tiles(self) -> List<Tile> { frozen.tiles(@mesh, @bounds) }
@@ -108,6 +127,10 @@ pub fn Region.frozen_areas(self) -> List<List<Tile>> { frozen.areas(@mesh, @boun
 // After an unmet sample, try the same seed with a higher limit. Trying other seeds until one is
 // quick enough would favor the coverings that are quick to reach.
 pub fn Region.sample(self, seed: u64, max_sweeps: Size? = none) -> Sample {
+  claim match result {
+    :uniform(covering) | :unmet(covering) => @owns(covering)
+  }
+
   runs = coupling.couple(@mesh, @bounds, seed, max_sweeps)
   has_met = runs.low == runs.high
   covering = Covering { mesh: @mesh, heights: runs.low }
@@ -116,11 +139,22 @@ pub fn Region.sample(self, seed: u64, max_sweeps: Size? = none) -> Sample {
 
 // Returns the covering that's made of these tiles. They and their cells may come in any order.
 pub fn Region.covering(self, tiles: [Tile]) -> Covering fails BadTiles {
+  claim if succeeds { @owns(result) }
+
   Covering { mesh: @mesh, heights: laying.heights_of(@mesh, tiles, @bounds.lowest) }
 }
 
+pub fn Covering.grid(self) -> Grid { @mesh.grid }
+
+// Returns the region's cells, in reading order.
+pub fn Covering.cells(self) -> List<Cell> { @mesh.cells() }
+
 // Returns the tiles, in the reading order of their dark cells.
-pub fn Covering.tiles(self) -> List<Tile> { heights.tiles(@mesh, @heights) }
+pub fn Covering.tiles(self) -> List<Tile> {
+  claim @grid().is_covering(@cells(), result)
+
+  heights.tiles(@mesh, @heights)
+}
 
 // Returns the tile that covers a cell, or none if the cell is outside the region.
 pub fn Covering.tile_at(self, cell: Cell) -> Tile? {
@@ -164,6 +198,9 @@ pub fn Covering.flips(self) -> List<Flip> {
 
 // Makes a flip. If it isn't possible, nothing changes.
 pub fn Covering.flip(edit self, flip: Flip) fails ImpossibleFlip {
+  claim @grid() == (old self).grid() and @cells() == (old self).cells()
+  claim if fails { identical(self, old self) }
+
   node = @mesh.inner_node_at(flip.at) else fail ImpossibleFlip { flip }
   if not heights.try_flip(@mesh, edit @heights, node, flip.direction) {
     fail ImpossibleFlip { flip }
@@ -173,6 +210,8 @@ pub fn Covering.flip(edit self, flip: Flip) fails ImpossibleFlip {
 // Mixes the covering by random flips. Each sweep tries one flip at each inner point. No number of
 // sweeps makes the result exactly uniform, so for that use Region.sample.
 pub fn Covering.shuffle(edit self, edit rng: Rng, sweeps: Size) {
+  claim @grid() == (old self).grid() and @cells() == (old self).cells()
+
   for _ in 0..sweeps {
     mixing.sweep(@mesh, edit @heights, mixing.toss(@mesh, edit rng))
   }

@@ -10,6 +10,7 @@
 
 import random
 import ./extremes { Extremes }
+import ./heights
 import ./mesh { Mesh }
 import ./mixing
 
@@ -18,6 +19,9 @@ pub data Runs { low: List<Int>, high: List<Int> }
 
 // Starts ever further back, until the runs meet or have started max_sweeps ago.
 pub fn couple(mesh: Mesh, bounds: Extremes, seed: u64, max_sweeps: Size?) -> Runs {
+  proved require bounds.fit(mesh)
+  claim heights.fit(mesh, result.low)
+
   var sweeps: Size = 0
   loop {
     low = run(mesh, bounds.lowest, seed, sweeps)
@@ -30,6 +34,9 @@ pub fn couple(mesh: Mesh, bounds: Extremes, seed: u64, max_sweeps: Size?) -> Run
 
 // Returns what a covering becomes in the last sweeps before the present.
 fn run(mesh: Mesh, start: [Int], seed: u64, sweeps: Size) -> List<Int> {
+  proved require heights.fit(mesh, start)
+  claim heights.fit(mesh, result)
+
   var surface = copy start
   for age in reverse 0..sweeps { mixing.sweep(mesh, edit surface, coins_at(mesh, seed, age)) }
   surface

@@ -6,12 +6,19 @@
 
 import graph { Graph }
 import ./bottleneck { Bottleneck }
+import ./heights
 import ./mesh { Mesh }
 
 pub data Extremes { lowest: List<Int>, highest: List<Int> }
 
+pub spec fn Extremes.fit(self, mesh: Mesh) -> Bool {
+  heights.fit(mesh, @lowest) and heights.fit(mesh, @highest)
+}
+
 // Fails if there is no covering.
 pub fn find(mesh: Mesh, border: [Int?]) -> Extremes fails Bottleneck {
+  claim if succeeds and mesh.is_sound() { result.fit(mesh) }
+
   if bottleneck.find_uneven_piece(mesh) is some(uneven) { fail uneven }
   outgoing = inner_sides(mesh)
   incoming = outgoing.reversed()
@@ -22,7 +29,12 @@ pub fn find(mesh: Mesh, border: [Int?]) -> Extremes fails Bottleneck {
 
   // Upside down, and with its sides reversed, the lowest covering is the highest.
   depths = greatest_heights(incoming, border.map(known => known.map(height => -height)))
-  Extremes { lowest: depths.map(depth => -depth), highest }
+  lowest = depths.map(depth => -depth)
+  if not heights.check_fit(mesh, lowest) or not heights.check_fit(mesh, highest) {
+    panic("the heights that were found aren't a covering's")
+  }
+
+  Extremes { lowest, highest }
 }
 
 // Returns the path that takes a node of the border below its own height, if there is one.
@@ -66,16 +78,16 @@ fn greatest_heights(sides: Graph, border: [Int?]) -> List<Int> {
   }
 
   waiting.sort_by_int(offer => -offer.height)
-  var heights = List<Int?>.filled(border.size, none), queue = Deque<Offer>()
+  var found = List<Int?>.filled(border.size, none), queue = Deque<Offer>()
   while take_lowest(edit waiting, edit queue) is some(offer) {
-    if heights[offer.node] is not none { continue }
-    heights[offer.node] = offer.height
+    if found[offer.node] is not none { continue }
+    found[offer.node] = offer.height
     for node in sides.successors(offer.node) {
       queue.push_back(Offer { node, height: offer.height + 1 })
     }
   }
 
-  heights.map(height => height else panic("a path leads to every node from the border"))
+  found.map(height => height else panic("a path leads to every node from the border"))
 }
 
 // The lowest offer is either the last that's waiting or the first in the queue.

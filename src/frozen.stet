@@ -15,6 +15,8 @@ fn is_frozen(mesh: Mesh, bounds: Extremes, face: Int) -> Bool {
 }
 
 pub fn tiles(mesh: Mesh, bounds: Extremes) -> List<Tile> {
+  proved require bounds.fit(mesh)
+
   var found = List<Tile>()
   for number, face in mesh.faces {
     if face.cell.is_dark() and is_frozen(mesh, bounds, number) {
@@ -27,6 +29,8 @@ pub fn tiles(mesh: Mesh, bounds: Extremes) -> List<Tile> {
 
 // Groups the frozen tiles into areas that are joined by their sides.
 pub fn areas(mesh: Mesh, bounds: Extremes) -> List<List<Tile>> {
+  proved require bounds.fit(mesh)
+
   is_fixed = List.filled_by(mesh.faces.size, face => is_frozen(mesh, bounds, face))
   pieces = mesh.pieces((face, side) => {
     is_fixed[face] and mesh.faces[face].across[side] is some(other) and is_fixed[other]

@@ -46,6 +46,16 @@ pub fn Grid.touches(self, a: Cell, b: Cell) -> Bool {
   a.x == b.x and (a.y - b.y).abs() == 1 and (self is :squares or upper.is_dark())
 }
 
+// What a covering is: each tile is two neighbors in the region, and each cell is in exactly one.
+pub spec fn Grid.is_covering(self, cells: [Cell], tiles: [Tile]) -> Bool {
+  (every tile in tiles {
+    @touches(tile.dark, tile.light) and cells.has(tile.dark) and cells.has(tile.light)
+  })
+    and every cell in cells {
+      tiles.count(tile => tile.dark == cell or tile.light == cell) == 1
+    }
+}
+
 // Returns a cell's corners, clockwise if it's dark and counterclockwise if it's light. So two
 // neighbors go along their shared side in the same direction.
 pub fn Grid.corners(self, cell: Cell) -> List<Point> {

@@ -4,8 +4,40 @@
 // 3 among squares and by 2 among triangles. Going around a cell leads back to the same height, so
 // exactly one of its sides has a tile across it.
 
-import ./grid { Tile }
+part proofs/heights
+
+import ./grid { Cell, Tile }
 import ./mesh { Mesh }
+
+// Whether some heights are those of a covering.
+pub spec fn fit(mesh: Mesh, heights: [Int]) -> Bool {
+  mesh.is_sound() and heights.size == mesh.points.size and every face in 0..mesh.faces.size {
+    every side in 0..mesh.grid.side_count { fit_side(mesh, heights, face, side) }
+  }
+}
+
+pub spec fn fit_side(mesh: Mesh, heights: [Int], face: Int, side: Int) -> Bool {
+  (from, to) = mesh.ends(face, side)
+  rise = heights[to] - heights[from]
+  rise == 1 or (rise == 1 - mesh.grid.side_count and mesh.faces[face].across[side] is not none)
+}
+
+// Checks heights that didn't come from flips.
+pub fn check_fit(mesh: Mesh, heights: [Int]) -> Bool {
+  claim if mesh.is_sound() and result { fit(mesh, heights) }
+
+  if heights.size != mesh.points.size { return false }
+  for face in 0..mesh.faces.size {
+    for side in 0..mesh.grid.side_count {
+      (from, to) = mesh.ends(face, side)
+      is_inside = mesh.faces[face].across[side] is not none
+      rise = heights[to] - heights[from]
+      if rise != 1 and not (is_inside and rise == 1 - mesh.grid.side_count) { return false }
+    }
+  }
+
+  true
+}
 
 pub type Direction = down | up
 
@@ -26,8 +58,19 @@ pub inline fn can_flip(mesh: Mesh, heights: [Int], node: Int, direction: Directi
   (heights[others[0]] == needed) & (heights[others[1]] == needed) & (heights[others[2]] == needed)
 }
 
+pub spec fn flipped(mesh: Mesh, heights: [Int], node: Int, direction: Direction) -> [Int] {
+  step = if direction is :up { mesh.grid.side_count } else { -mesh.grid.side_count }
+  heights.with_item_at(node, heights[node] + step)
+}
+
 // Makes a flip if it's possible, and returns whether it was.
 pub inline fn try_flip(mesh: Mesh, edit heights: [Int], node: Int, direction: Direction) -> Bool {
+  proved require fit(mesh, heights), 0 <= node < mesh.links.size
+  claim fit(mesh, heights)
+  claim result == can_flip(mesh, old heights, node, direction)
+  claim heights == if result { flipped(mesh, old heights, node, direction) } else { old heights }
+
+  proof flip_keeps_fit(mesh, heights, node, direction)
   is_possible = can_flip(mesh, heights, node, direction)
   heights[node] += Int(is_possible) * direction.sign() * mesh.grid.side_count
   is_possible
@@ -41,6 +84,8 @@ pub fn is_crossed(mesh: Mesh, heights: [Int], face: Int, side: Int) -> Bool {
 
 // Returns the side of a face that its tile lies across.
 pub fn crossed_side(mesh: Mesh, heights: [Int], face: Int) -> Int {
+  claim 0 <= result < mesh.grid.side_count and is_crossed(mesh, heights, face, result)
+
   for side in 0..mesh.grid.side_count {
     if is_crossed(mesh, heights, face, side) { return side }
   }
@@ -48,22 +93,48 @@ pub fn crossed_side(mesh: Mesh, heights: [Int], face: Int) -> Int {
   panic("the height can't rise all the way around a cell")
 }
 
+pub spec fn mate(mesh: Mesh, heights: [Int], face: Int) -> Int {
+  mesh.faces[face].across[first_crossed(mesh, heights, face)] else -1
+}
+
 // Returns the other face of the tile that covers a face.
 pub fn partner(mesh: Mesh, heights: [Int], face: Int) -> Size {
+  proved require fit(mesh, heights), 0 <= face < mesh.faces.size
+  claim result == mate(mesh, heights, face)
+
+  proof one_side_is_crossed(mesh, heights, face)
   side = crossed_side(mesh, heights, face)
   mesh.faces[face].across[side] else panic("no tile crosses the border")
 }
 
 pub fn tile_on(mesh: Mesh, heights: [Int], face: Int) -> Tile {
+  proved require fit(mesh, heights), 0 <= face < mesh.faces.size
+  claim result == Tile(mesh.faces[face].cell, mesh.faces[mate(mesh, heights, face)].cell)
+
   Tile(mesh.faces[face].cell, mesh.faces[partner(mesh, heights, face)].cell)
 }
 
 // Returns every tile, in the reading order of their dark cells.
 pub fn tiles(mesh: Mesh, heights: [Int]) -> List<Tile> {
+  proved require fit(mesh, heights)
+  claim mesh.grid.is_covering(mesh.cells(), result)
+
   var found = List<Tile>()
   for number, face in mesh.faces {
-    if face.cell.is_dark() { found.push(tile_on(mesh, heights, number)) }
+    invariant every tile in found { is_inside(mesh, tile) }
+    invariant every other in 0..mesh.faces.size {
+      times_covered(found, mesh.faces[other].cell) == Int(dark_face(mesh, heights, other) < number)
+    }
+
+    if face.cell.is_dark() {
+      tile = tile_on(mesh, heights, number)
+      proof tile_is_placed(mesh, heights, number, tile)
+      found.push(tile)
+    }
+
+    proof every_face_has_a_mate(mesh, heights)
   }
 
+  proof every_face_has_a_mate(mesh, heights)
   found
 }

@@ -1,6 +1,7 @@
 // Works out the heights of a covering that's given as a list of tiles.
 
 import ./grid { Cell, Tile }
+import ./heights
 import ./mesh { Mesh }
 
 pub type BadTiles = not_neighbors(Tile) | outside(Cell) | covered_twice(Cell) | uncovered(Cell)
@@ -18,8 +19,10 @@ BadTiles is Shown {
 
 // The border's heights are taken from another covering of the same mesh.
 pub fn heights_of(mesh: Mesh, tiles: [Tile], other: [Int]) -> List<Int> fails BadTiles {
+  claim if succeeds and mesh.is_sound() { heights.fit(mesh, result) }
+
   partners = find_partners(mesh, tiles)
-  var heights = copy other, is_known = List.filled_by(other.size, node => not mesh.is_inner(node))
+  var found = copy other, is_known = List.filled_by(other.size, node => not mesh.is_inner(node))
   for number, face in mesh.faces {
     // A face's left side is on the border, or belongs to the face before it.
     known = face.corners[..mesh.grid.side_count].find_where(node => is_known[node])
@@ -27,13 +30,14 @@ pub fn heights_of(mesh: Mesh, tiles: [Tile], other: [Int]) -> List<Int> fails Ba
     for _ in 1..mesh.grid.side_count {
       (from, to) = mesh.ends(number, side)
       rise = if face.across[side] == partners[number] { 1 - mesh.grid.side_count } else { 1 }
-      heights[to] = heights[from] + rise
+      found[to] = found[from] + rise
       is_known[to] = true
       side = mesh.grid.following(side)
     }
   }
 
-  heights
+  if not heights.check_fit(mesh, found) { panic("tiles that cover a region have heights") }
+  found
 }
 
 // Returns the other face of each face's tile.

@@ -43,7 +43,11 @@ pub fn Mesh.new(grid: Grid, cells: [Cell]) -> Mesh {
   ordered.dedup()
   prove every cell: Cell { ordered.has(cell) == cells.has(cell) }
   var face_numbers = Map<Cell, Size>()
-  for number, cell in ordered { face_numbers[cell] = number }
+  for number, cell in ordered {
+    invariant every _, face in face_numbers { face < number }
+
+    face_numbers[cell] = number
+  }
 
   var faces = ordered.map(cell => unnumbered_face(grid, cell, face_numbers))
   (points, inner_count) = number_corners(grid, edit faces)

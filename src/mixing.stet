@@ -18,7 +18,12 @@ fn coin(coins: [u64], node: Size) -> Direction {
 }
 
 pub fn sweep(mesh: Mesh, edit surface: [Int], coins: [u64]) {
+  proved require heights.fit(mesh, surface)
+  claim heights.fit(mesh, surface)
+
   for node in 0..mesh.links.size {
+    invariant heights.fit(mesh, surface)
+
     _ = heights.try_flip(mesh, edit surface, node, coin(coins, node))
   }
 }

@@ -16,12 +16,16 @@ pub fn distance(mesh: Mesh, start: [Int], goal: [Int]) -> Size {
 
 // Calls visit with each flip of the sequence, in order.
 pub fn walk(mesh: Mesh, start: [Int], goal: [Int], visit: fn(Size, Direction)) {
+  proved require heights.fit(mesh, start)
+
   var current = copy start
 
   // These are the nodes that may be able to flip. A queue makes the change spread like a wave.
   var queue = Deque.of(List<Size>.filled_by(mesh.links.size, node => node))
   var is_queued = List.filled(mesh.links.size, true)
   while queue.pop_front() is some(node) {
+    invariant heights.fit(mesh, current) and every each in queue { each < mesh.links.size }
+
     is_queued[node] = false
     if current[node] == goal[node] { continue }
     direction: Direction = if current[node] < goal[node] { :up } else { :down }

@@ -5,6 +5,7 @@ part of mesh
 
 pub spec fn Mesh.is_sound(self) -> Bool {
   @links.size <= @points.size
+    and (every _, face in @face_numbers { face < @faces.size })
     and (every face in 0..@faces.size { @face_at(@faces[face].cell) == face })
     and (every face in 0..@faces.size {
       every side in 0..@grid.side_count { @is_sound_side(face, side) }

@@ -1,0 +1,88 @@
+part of heights
+
+// A flip turns every side at its node. Those that were crossed are named in the node's links. Each
+// of the others shares a face with one of those, and so wasn't crossed.
+proof fn flip_keeps_fit(mesh: Mesh, heights: [Int], node: Int, direction: Direction) {
+  require fit(mesh, heights), 0 <= node < mesh.links.size
+  claim if can_flip(mesh, heights, node, direction) {
+    fit(mesh, flipped(mesh, heights, node, direction))
+  }
+}
+
+pub spec fn first_crossed(mesh: Mesh, heights: [Int], face: Int) -> Int {
+  if is_crossed(mesh, heights, face, 0) { return 0 }
+  if is_crossed(mesh, heights, face, 1) { return 1 }
+  if is_crossed(mesh, heights, face, 2) { 2 } else { 3 }
+}
+
+// The rises around a face add up to 0.
+pub proof fn one_side_is_crossed(mesh: Mesh, heights: [Int], face: Int) {
+  require fit(mesh, heights), 0 <= face < mesh.faces.size
+  claim first_crossed(mesh, heights, face) < mesh.grid.side_count
+  claim every side in 0..mesh.grid.side_count {
+    is_crossed(mesh, heights, face, side) == (side == first_crossed(mesh, heights, face))
+  }
+
+  prove fit_side(mesh, heights, face, 0) and fit_side(mesh, heights, face, 1)
+  prove fit_side(mesh, heights, face, 2)
+  prove mesh.grid is :triangles or fit_side(mesh, heights, face, 3)
+}
+
+spec fn is_paired(mesh: Mesh, heights: [Int], face: Int) -> Bool {
+  other = mate(mesh, heights, face)
+  0 <= other < mesh.faces.size
+    and mate(mesh, heights, other) == face
+    and mesh.grid.touches(mesh.faces[face].cell, mesh.faces[other].cell)
+    and mesh.faces[face].cell.is_dark() != mesh.faces[other].cell.is_dark()
+}
+
+// The face across the crossed side sees the same side crossed.
+proof fn mates_agree(mesh: Mesh, heights: [Int], face: Int) {
+  require fit(mesh, heights), 0 <= face < mesh.faces.size
+  claim is_paired(mesh, heights, face)
+
+  one_side_is_crossed(mesh, heights, face)
+  side = first_crossed(mesh, heights, face)
+  prove mesh.is_sound_side(face, side) and fit_side(mesh, heights, face, side)
+  other = mate(mesh, heights, face)
+  one_side_is_crossed(mesh, heights, other)
+  prove first_crossed(mesh, heights, other) == mesh.grid.opposite(side)
+}
+
+proof fn every_face_has_a_mate(mesh: Mesh, heights: [Int]) {
+  require fit(mesh, heights)
+  claim every face in 0..mesh.faces.size { is_paired(mesh, heights, face) } by {
+    mates_agree(mesh, heights, face)
+  }
+}
+
+// The dark face of the tile that covers a face.
+spec fn dark_face(mesh: Mesh, heights: [Int], face: Int) -> Int {
+  if mesh.faces[face].cell.is_dark() { face } else { mate(mesh, heights, face) }
+}
+
+spec fn times_covered(tiles: [Tile], cell: Cell) -> Int {
+  tiles.count(tile => tile.dark == cell or tile.light == cell)
+}
+
+spec fn is_inside(mesh: Mesh, tile: Tile) -> Bool {
+  mesh.grid.touches(tile.dark, tile.light)
+    and mesh.cells().has(tile.dark)
+    and mesh.cells().has(tile.light)
+}
+
+proof fn tile_is_placed(mesh: Mesh, heights: [Int], face: Int, tile: Tile) {
+  require fit(mesh, heights), 0 <= face < mesh.faces.size, mesh.faces[face].cell.is_dark()
+  require 0 <= mate(mesh, heights, face) < mesh.faces.size
+  require tile.dark == mesh.faces[face].cell,
+    tile.light == mesh.faces[mate(mesh, heights, face)].cell
+  claim is_inside(mesh, tile)
+  claim every other in 0..mesh.faces.size {
+    cell = mesh.faces[other].cell
+    (tile.dark == cell or tile.light == cell) == (dark_face(mesh, heights, other) == face)
+  } by {
+    mates_agree(mesh, heights, other)
+  }
+
+  mates_agree(mesh, heights, face)
+}
