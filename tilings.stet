@@ -81,6 +81,10 @@ pub fn Region.new(grid: Grid, cells: [Cell]) -> Region fails Refusal {
     result.grid() == grid and every cell: Cell { result.cells().has(cell) == cells.has(cell) }
   }
 
+  claim if fails :no_covering(_) {
+    every tiles: List<Tile> { not grid.is_covering(cells, tiles) }
+  }
+
   mesh = Mesh(grid, cells)
   border_heights = border.heights(mesh) catch hole { fail Refusal.has_hole(hole.cell) }
   bounds = extremes.find(mesh, border_heights) catch reason {

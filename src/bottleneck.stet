@@ -1,6 +1,6 @@
 // The reason why a region can't be covered, in a form that anyone can check by counting.
 
-import ./grid { Cell, Grid }
+import ./grid { Cell, Grid, Tile }
 import ./mesh { Mesh }
 
 // Some cells of one color, and a shorter list that has all of their neighbors in the region. Each
@@ -48,17 +48,71 @@ fn of_piece(mesh: Mesh, pieces: [Size], piece: Size) -> Bottleneck {
 
 // Checks a bottleneck against the cells that the user gave, without relying on their mesh.
 pub fn Bottleneck.is_real(self, grid: Grid, cells: [Cell]) -> Bool {
+  claim if result {
+    every tiles: List<Tile> { not grid.is_covering(cells, tiles) }
+  }
+
   region = Set.of(cells)
   crowded = Set.of(@cells)
   listed = Set.of(@neighbors)
   if crowded.size <= @neighbors.size { return false }
-  for cell in @cells {
-    if not region.has(cell) { return false }
-    for side in 0..grid.side_count {
-      other = grid.neighbor(cell, side) else continue
-      if region.has(other) and not listed.has(other) { return false }
-    }
+  if not @cells.all(cell => region.has(cell) and lists_all(grid, region, cell, listed)) {
+    return false
+  }
+
+  prove every tiles: List<Tile> { not grid.is_covering(cells, tiles) } by {
+    no_room(grid, cells, crowded.keys(), @neighbors, tiles)
   }
 
   true
+}
+
+// Whether all of a cell's neighbors in the region are listed.
+fn lists_all(grid: Grid, region: Set<Cell>, cell: Cell, listed: Set<Cell>) -> Bool {
+  claim if result {
+    every other: Cell {
+      if grid.touches(cell, other) and region.has(other) { listed.has(other) }
+    }
+  }
+
+  for side in 0..grid.side_count {
+    other = grid.neighbor(cell, side) else continue
+    if region.has(other) and not listed.has(other) { return false }
+  }
+
+  true
+}
+
+// A covering would give each crowded cell a different neighbor.
+proof fn no_room(grid: Grid, cells: [Cell], crowded: [Cell], neighbors: [Cell], tiles: [Tile]) {
+  require crowded.all_distinct(cell => cell), crowded.size > neighbors.size
+  require every cell in crowded {
+    cells.has(cell) and every other in cells {
+      if grid.touches(cell, other) { neighbors.has(other) }
+    }
+  }
+
+  claim not grid.is_covering(cells, tiles)
+
+  if grid.is_covering(cells, tiles) {
+    prove every cell in crowded {
+      neighbors.has(mate(tiles, cell)) and mate(tiles, mate(tiles, cell)) == cell
+    } by {
+      mates_agree(grid, cells, tiles, cell)
+    }
+
+    pigeonhole(crowded, cell => mate(tiles, cell), neighbors)
+  }
+}
+
+// The other cell of the first tile that covers a cell.
+spec fn mate(tiles: [Tile], cell: Cell) -> Cell {
+  tile = tiles.first_where(tile => tile.dark == cell or tile.light == cell) else return cell
+  if tile.dark == cell { tile.light } else { tile.dark }
+}
+
+proof fn mates_agree(grid: Grid, cells: [Cell], tiles: [Tile], cell: Cell) {
+  require grid.is_covering(cells, tiles), cells.has(cell)
+  claim cells.has(mate(tiles, cell)) and grid.touches(cell, mate(tiles, cell))
+  claim mate(tiles, mate(tiles, cell)) == cell
 }
