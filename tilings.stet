@@ -102,12 +102,20 @@ pub fn Region.cells(self) -> List<Cell> { @mesh.cells() }
 
 // Whether a covering is one of this region's.
 pub spec fn Region.owns(self, covering: Covering) -> Bool {
-  covering.grid() == @grid() and covering.cells() == @cells()
+  identical(covering.mesh, @mesh) and @bounds.admit(@mesh, covering.heights)
+}
+
+// Whether this covering is nowhere higher than another.
+pub spec fn Covering.is_below(self, other: Covering) -> Bool {
+  heights.is_below(@heights, other.heights)
 }
 
 // Returns the covering that no other is below at any point.
 pub fn Region.lowest(self) -> Covering {
   claim @owns(result)
+  claim every other: Covering {
+    if @owns(other) { result.is_below(other) }
+  }
 
   Covering { mesh: @mesh, heights: @bounds.lowest }
 }
@@ -115,6 +123,9 @@ pub fn Region.lowest(self) -> Covering {
 // Returns the covering that no other is above at any point.
 pub fn Region.highest(self) -> Covering {
   claim @owns(result)
+  claim every other: Covering {
+    if @owns(other) { other.is_below(result) }
+  }
 
   Covering { mesh: @mesh, heights: @bounds.highest }
 }
@@ -156,6 +167,9 @@ pub fn Covering.cells(self) -> List<Cell> { @mesh.cells() }
 // Returns the tiles, in the reading order of their dark cells.
 pub fn Covering.tiles(self) -> List<Tile> {
   claim @grid().is_covering(@cells(), result)
+  claim every region: Region {
+    if region.owns(self) { region.grid().is_covering(region.cells(), result) }
+  }
 
   heights.tiles(@mesh, @heights)
 }
@@ -203,6 +217,10 @@ pub fn Covering.flips(self) -> List<Flip> {
 // Makes a flip. If it isn't possible, nothing changes.
 pub fn Covering.flip(edit self, flip: Flip) fails ImpossibleFlip {
   claim @grid() == (old self).grid() and @cells() == (old self).cells()
+  claim every region: Region {
+    if region.owns(old self) { region.owns(self) }
+  }
+
   claim if fails { identical(self, old self) }
 
   node = @mesh.inner_node_at(flip.at) else fail ImpossibleFlip { flip }
@@ -215,6 +233,9 @@ pub fn Covering.flip(edit self, flip: Flip) fails ImpossibleFlip {
 // sweeps makes the result exactly uniform, so for that use Region.sample.
 pub fn Covering.shuffle(edit self, edit rng: Rng, sweeps: Size) {
   claim @grid() == (old self).grid() and @cells() == (old self).cells()
+  claim every region: Region {
+    if region.owns(old self) { region.owns(self) }
+  }
 
   for _ in 0..sweeps {
     mixing.sweep(@mesh, edit @heights, mixing.toss(@mesh, edit rng))

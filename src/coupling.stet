@@ -20,7 +20,7 @@ pub data Runs { low: List<Int>, high: List<Int> }
 // Starts ever further back, until the runs meet or have started max_sweeps ago.
 pub fn couple(mesh: Mesh, bounds: Extremes, seed: u64, max_sweeps: Size?) -> Runs {
   proved require bounds.fit(mesh)
-  claim heights.fit(mesh, result.low)
+  claim bounds.admit(mesh, result.low)
 
   var sweeps: Size = 0
   loop {
@@ -35,7 +35,7 @@ pub fn couple(mesh: Mesh, bounds: Extremes, seed: u64, max_sweeps: Size?) -> Run
 // Returns what a covering becomes in the last sweeps before the present.
 fn run(mesh: Mesh, start: [Int], seed: u64, sweeps: Size) -> List<Int> {
   proved require heights.fit(mesh, start)
-  claim heights.fit(mesh, result)
+  claim heights.fit(mesh, result) and heights.share_border(mesh, result, start)
 
   var surface = copy start
   for age in reverse 0..sweeps { mixing.sweep(mesh, edit surface, coins_at(mesh, seed, age)) }

@@ -4,15 +4,27 @@
 // plus the length of a path from there. Giving every node the greatest height that this allows
 // makes a covering, unless it would take a node of the border below its own height.
 
+part proofs/extremes
+
 import graph { Graph }
 import ./bottleneck { Bottleneck }
-import ./heights
-import ./mesh { Mesh }
+import ./heights { Direction }
+import ./mesh { Mesh, after, before }
 
 pub data Extremes { lowest: List<Int>, highest: List<Int> }
 
+// Whether some heights are those of a covering of the same region.
+pub spec fn Extremes.admit(self, mesh: Mesh, surface: [Int]) -> Bool {
+  heights.fit(mesh, surface) and heights.share_border(mesh, surface, @lowest)
+}
+
+// Whether both are coverings, and every covering lies between them.
 pub spec fn Extremes.fit(self, mesh: Mesh) -> Bool {
-  heights.fit(mesh, @lowest) and heights.fit(mesh, @highest)
+  @admit(mesh, @lowest) and @admit(mesh, @highest) and every surface: List<Int> {
+    if @admit(mesh, surface) {
+      heights.is_below(@lowest, surface) and heights.is_below(surface, @highest)
+    }
+  }
 }
 
 // Fails if there is no covering.
@@ -29,12 +41,35 @@ pub fn find(mesh: Mesh, border: [Int?]) -> Extremes fails Bottleneck {
 
   // Upside down, and with its sides reversed, the lowest covering is the highest.
   depths = greatest_heights(incoming, border.map(known => known.map(height => -height)))
-  lowest = depths.map(depth => -depth)
-  if not heights.check_fit(mesh, lowest) or not heights.check_fit(mesh, highest) {
-    panic("the heights that were found aren't a covering's")
+  bounds = Extremes { lowest: depths.map(depth => -depth), highest }
+  if not bounds.check(mesh) { panic("the extremes that were found are wrong") }
+  bounds
+}
+
+// A covering that can't flip down anywhere is the lowest, and one that can't flip up is the
+// highest.
+fn Extremes.check(self, mesh: Mesh) -> Bool {
+  claim if mesh.is_sound() and result { @fit(mesh) }
+
+  if not heights.check_fit(mesh, @lowest) or not heights.check_fit(mesh, @highest) { return false }
+  if @lowest[mesh.links.size..] != @highest[mesh.links.size..] { return false }
+  for node in 0..mesh.links.size {
+    if heights.can_flip(mesh, @lowest, node, :down) { return false }
+    if heights.can_flip(mesh, @highest, node, :up) { return false }
   }
 
-  Extremes { lowest, highest }
+  prove every surface: List<Int> {
+    if mesh.is_sound() and @admit(mesh, surface) {
+      heights.is_below(@lowest, surface) and heights.is_below(surface, @highest)
+    }
+  } by {
+    prove every node in 0..surface.size { @lowest[node] <= surface[node] <= @highest[node] } by {
+      none_is_lower(mesh, @lowest, surface, node)
+      none_is_higher(mesh, @highest, surface, node)
+    }
+  }
+
+  true
 }
 
 // Returns the path that takes a node of the border below its own height, if there is one.

@@ -7,7 +7,7 @@
 part proofs/heights
 
 import ./grid { Cell, Tile }
-import ./mesh { Mesh }
+import ./mesh { Mesh, after, before }
 
 // Whether some heights are those of a covering.
 pub spec fn fit(mesh: Mesh, heights: [Int]) -> Bool {
@@ -20,6 +20,15 @@ pub spec fn fit_side(mesh: Mesh, heights: [Int], face: Int, side: Int) -> Bool {
   (from, to) = mesh.ends(face, side)
   rise = heights[to] - heights[from]
   rise == 1 or (rise == 1 - mesh.grid.side_count and mesh.faces[face].across[side] is not none)
+}
+
+pub spec fn share_border(mesh: Mesh, a: [Int], b: [Int]) -> Bool {
+  a.size == b.size and every node in mesh.links.size..a.size { a[node] == b[node] }
+}
+
+// Whether a is nowhere higher than b.
+pub spec fn is_below(a: [Int], b: [Int]) -> Bool {
+  a.size == b.size and every node in 0..a.size { a[node] <= b[node] }
 }
 
 // Checks heights that didn't come from flips.
@@ -66,7 +75,7 @@ pub spec fn flipped(mesh: Mesh, heights: [Int], node: Int, direction: Direction)
 // Makes a flip if it's possible, and returns whether it was.
 pub inline fn try_flip(mesh: Mesh, edit heights: [Int], node: Int, direction: Direction) -> Bool {
   proved require fit(mesh, heights), 0 <= node < mesh.links.size
-  claim fit(mesh, heights)
+  claim fit(mesh, heights) and share_border(mesh, heights, old heights)
   claim result == can_flip(mesh, old heights, node, direction)
   claim heights == if result { flipped(mesh, old heights, node, direction) } else { old heights }
 

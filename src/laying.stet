@@ -20,6 +20,7 @@ BadTiles is Shown {
 // The border's heights are taken from another covering of the same mesh.
 pub fn heights_of(mesh: Mesh, tiles: [Tile], other: [Int]) -> List<Int> fails BadTiles {
   claim if succeeds and mesh.is_sound() { heights.fit(mesh, result) }
+  claim if succeeds { heights.share_border(mesh, result, other) }
 
   partners = find_partners(mesh, tiles)
   var found = copy other, is_known = List.filled_by(other.size, node => not mesh.is_inner(node))
@@ -30,7 +31,7 @@ pub fn heights_of(mesh: Mesh, tiles: [Tile], other: [Int]) -> List<Int> fails Ba
     for _ in 1..mesh.grid.side_count {
       (from, to) = mesh.ends(number, side)
       rise = if face.across[side] == partners[number] { 1 - mesh.grid.side_count } else { 1 }
-      found[to] = found[from] + rise
+      if mesh.is_inner(to) { found[to] = found[from] + rise }
       is_known[to] = true
       side = mesh.grid.following(side)
     }

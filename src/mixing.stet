@@ -19,10 +19,10 @@ fn coin(coins: [u64], node: Size) -> Direction {
 
 pub fn sweep(mesh: Mesh, edit surface: [Int], coins: [u64]) {
   proved require heights.fit(mesh, surface)
-  claim heights.fit(mesh, surface)
+  claim heights.fit(mesh, surface) and heights.share_border(mesh, surface, old surface)
 
   for node in 0..mesh.links.size {
-    invariant heights.fit(mesh, surface)
+    invariant heights.fit(mesh, surface) and heights.share_border(mesh, surface, old surface)
 
     _ = heights.try_flip(mesh, edit surface, node, coin(coins, node))
   }

@@ -86,3 +86,18 @@ proof fn tile_is_placed(mesh: Mesh, heights: [Int], face: Int, tile: Tile) {
 
   mates_agree(mesh, heights, face)
 }
+
+pub spec fn is_step(mesh: Mesh, heights: [Int], from: Int, to: Int) -> Bool {
+  0 <= from < heights.size
+    and 0 <= to < heights.size
+    and (heights[to] - heights[from] == 1
+      or heights[to] - heights[from] == 1 - mesh.grid.side_count)
+}
+
+pub proof fn links_are_sides(mesh: Mesh, heights: [Int], node: Int) {
+  require fit(mesh, heights), 0 <= node < mesh.links.size
+  claim every entry in 0..3 {
+    is_step(mesh, heights, mesh.links[node][before][entry], node)
+      and is_step(mesh, heights, node, mesh.links[node][after][entry])
+  }
+}

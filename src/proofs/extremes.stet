@@ -1,0 +1,58 @@
+part of extremes
+
+spec fn is_stuck(mesh: Mesh, surface: [Int], direction: Direction) -> Bool {
+  heights.fit(mesh, surface)
+    and every node in 0..mesh.links.size { not heights.can_flip(mesh, surface, node, direction) }
+}
+
+// A node that can't flip up has a side that rises to it from a lower node. No covering is higher at
+// that one, and none rises by more than 1.
+proof fn none_is_higher(mesh: Mesh, top: [Int], surface: [Int], node: Int) {
+  require is_stuck(mesh, top, :up),
+    heights.fit(mesh, surface),
+    heights.share_border(mesh, surface, top)
+  require 0 <= node < top.size, every height in top { height >= Int.min_value() }
+  claim surface[node] <= top[node]
+  decreases top[node] - Int.min_value()
+
+  if mesh.is_inner(node) {
+    heights.links_are_sides(mesh, top, node)
+    heights.links_are_sides(mesh, surface, node)
+    prove not heights.can_flip(mesh, top, node, :up)
+    sources = mesh.links[node][before]
+    entry = if top[sources[0]] < top[node] {
+      0
+    } else if top[sources[1]] < top[node] {
+      1
+    } else {
+      2
+    }
+
+    none_is_higher(mesh, top, surface, sources[entry])
+  }
+}
+
+proof fn none_is_lower(mesh: Mesh, bottom: [Int], surface: [Int], node: Int) {
+  require is_stuck(mesh, bottom, :down),
+    heights.fit(mesh, surface),
+    heights.share_border(mesh, surface, bottom)
+  require 0 <= node < bottom.size, every height in bottom { height <= Int.max_value() }
+  claim surface[node] >= bottom[node]
+  decreases Int.max_value() - bottom[node]
+
+  if mesh.is_inner(node) {
+    heights.links_are_sides(mesh, bottom, node)
+    heights.links_are_sides(mesh, surface, node)
+    prove not heights.can_flip(mesh, bottom, node, :down)
+    targets = mesh.links[node][after]
+    entry = if bottom[targets[0]] > bottom[node] {
+      0
+    } else if bottom[targets[1]] > bottom[node] {
+      1
+    } else {
+      2
+    }
+
+    none_is_lower(mesh, bottom, surface, targets[entry])
+  }
+}
