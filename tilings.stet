@@ -146,10 +146,39 @@ pub fn Region.sample(self, seed: u64, max_sweeps: Size? = none) -> Sample {
     :uniform(covering) | :unmet(covering) => @owns(covering)
   }
 
-  runs = coupling.couple(@mesh, @bounds, seed, max_sweeps)
-  has_met = runs.low == runs.high
-  covering = Covering { mesh: @mesh, heights: runs.low }
-  if has_met { :uniform(covering) } else { :unmet(covering) }
+  claim if result is :uniform(covering) {
+    any ago: Size { @all_lead_to(covering, seed, ago) }
+  }
+
+  claim if result is :unmet(_) {
+    max_sweeps is some(limit)
+      and coupling.outcome(@mesh, @bounds.lowest, seed, limit)
+        != coupling.outcome(@mesh, @bounds.highest, seed, limit)
+  }
+
+  coupling.Runs { low, high, sweeps } = coupling.couple(@mesh, @bounds, seed, max_sweeps)
+  covering = Covering { mesh: @mesh, heights: low }
+  if covering.heights != high { return :unmet(covering) }
+
+  prove every start: Covering {
+    if @owns(start) {
+      coupling.outcome(@mesh, start.heights, seed, sweeps) == covering.heights
+    }
+  } by {
+    coupling.all_runs_meet(@mesh, @bounds, start.heights, seed, sweeps)
+  }
+
+  prove @all_lead_to(covering, seed, sweeps)
+  :uniform(covering)
+}
+
+// Whether every covering of the region, started this many sweeps ago, is now the same one.
+pub spec fn Region.all_lead_to(self, end: Covering, seed: u64, sweeps: Size) -> Bool {
+  every start: Covering {
+    if @owns(start) {
+      coupling.outcome(@mesh, start.heights, seed, sweeps) == end.heights
+    }
+  }
 }
 
 // Returns the covering that's made of these tiles. They and their cells may come in any order.

@@ -62,12 +62,28 @@ fn Direction.sign(self) -> Int { 2 * Int(self) - 1 }
 //
 // Coins can't be predicted, so this and try_flip have no branch that depends on the direction.
 pub inline fn can_flip(mesh: Mesh, heights: [Int], node: Int, direction: Direction) -> Bool {
+  claim result == may_flip(mesh, heights, node, direction)
+
   others = mesh.links[node][Int(direction)]
   needed = heights[node] + direction.sign() * (mesh.grid.side_count - 1)
   (heights[others[0]] == needed) & (heights[others[1]] == needed) & (heights[others[2]] == needed)
 }
 
-pub spec fn flipped(mesh: Mesh, heights: [Int], node: Int, direction: Direction) -> [Int] {
+pub spec fn may_flip(mesh: Mesh, heights: [Int], node: Int, direction: Direction) -> Bool {
+  drop = mesh.grid.side_count - 1
+  0 <= node < min(mesh.links.size, heights.size) and every entry in 0..3 {
+    match direction {
+      :up => heights.get(mesh.links[node][before][entry]) is some(source)
+        and source - drop == heights[node]
+      :down => heights.get(mesh.links[node][after][entry]) is some(target)
+        and heights[node] - drop == target
+    }
+  }
+}
+
+// The heights after trying a flip.
+pub spec fn nudged(mesh: Mesh, heights: [Int], node: Int, direction: Direction) -> [Int] {
+  if not may_flip(mesh, heights, node, direction) { return heights }
   step = if direction is :up { mesh.grid.side_count } else { -mesh.grid.side_count }
   heights.with_item_at(node, heights[node] + step)
 }
@@ -76,8 +92,9 @@ pub spec fn flipped(mesh: Mesh, heights: [Int], node: Int, direction: Direction)
 pub inline fn try_flip(mesh: Mesh, edit heights: [Int], node: Int, direction: Direction) -> Bool {
   proved require fit(mesh, heights), 0 <= node < mesh.links.size
   claim fit(mesh, heights) and share_border(mesh, heights, old heights)
-  claim result == can_flip(mesh, old heights, node, direction)
-  claim heights == if result { flipped(mesh, old heights, node, direction) } else { old heights }
+  claim result == may_flip(mesh, old heights, node, direction)
+  claim heights == nudged(mesh, old heights, node, direction)
+  claim result or heights == old heights
 
   proof flip_keeps_fit(mesh, heights, node, direction)
   is_possible = can_flip(mesh, heights, node, direction)

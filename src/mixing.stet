@@ -14,16 +14,48 @@ pub fn toss(mesh: Mesh, edit rng: Rng) -> List<u64> {
 }
 
 fn coin(coins: [u64], node: Size) -> Direction {
+  claim result == coin_for(coins, node)
+
   if ((coins[node / 64] >> (node % 64)) & 1) == 1 { :up } else { :down }
 }
 
 pub fn sweep(mesh: Mesh, edit surface: [Int], coins: [u64]) {
   proved require heights.fit(mesh, surface)
   claim heights.fit(mesh, surface) and heights.share_border(mesh, surface, old surface)
+  claim surface == swept(mesh, old surface, coins, mesh.links.size)
 
   for node in 0..mesh.links.size {
     invariant heights.fit(mesh, surface) and heights.share_border(mesh, surface, old surface)
+    invariant surface == swept(mesh, old surface, coins, node)
 
     _ = heights.try_flip(mesh, edit surface, node, coin(coins, node))
+  }
+}
+
+spec fn coin_for(coins: [u64], node: Size) -> Direction {
+  word = coins.get(node / 64) else return :down
+  if ((word >> (node % 64)) & 1) == 1 { :up } else { :down }
+}
+
+// The heights once a sweep has visited this many nodes.
+pub spec fn swept(mesh: Mesh, start: [Int], coins: [u64], count: Size) -> [Int] {
+  if count == 0 { return start }
+  heights.nudged(mesh, swept(mesh, start, coins, count - 1), count - 1, coin_for(coins, count - 1))
+}
+
+pub proof fn sweep_keeps_order(mesh: Mesh, low: [Int], high: [Int], coins: [u64], count: Size) {
+  require heights.fit(mesh, low), heights.fit(mesh, high), heights.is_below(low, high)
+  require count <= mesh.links.size
+  claim heights.fit(mesh, swept(mesh, low, coins, count))
+  claim heights.fit(mesh, swept(mesh, high, coins, count))
+  claim heights.is_below(swept(mesh, low, coins, count), swept(mesh, high, coins, count))
+
+  if count > 0 {
+    node = count - 1
+    sweep_keeps_order(mesh, low, high, coins, node)
+    (lower, higher) = (swept(mesh, low, coins, node), swept(mesh, high, coins, node))
+    heights.flip_keeps_fit(mesh, lower, node, coin_for(coins, node))
+    heights.flip_keeps_fit(mesh, higher, node, coin_for(coins, node))
+    heights.flip_keeps_order(mesh, lower, higher, node, coin_for(coins, node))
   }
 }

@@ -2,11 +2,24 @@ part of heights
 
 // A flip turns every side at its node. Those that were crossed are named in the node's links. Each
 // of the others shares a face with one of those, and so wasn't crossed.
-proof fn flip_keeps_fit(mesh: Mesh, heights: [Int], node: Int, direction: Direction) {
+pub proof fn flip_keeps_fit(mesh: Mesh, heights: [Int], node: Int, direction: Direction) {
   require fit(mesh, heights), 0 <= node < mesh.links.size
-  claim if can_flip(mesh, heights, node, direction) {
-    fit(mesh, flipped(mesh, heights, node, direction))
-  }
+  claim fit(mesh, nudged(mesh, heights, node, direction))
+}
+
+// The lower covering can only catch up with the higher one at a node if that one flips too.
+pub proof fn flip_keeps_order(
+  mesh: Mesh,
+  low: [Int],
+  high: [Int],
+  node: Int,
+  direction: Direction,
+) {
+  require fit(mesh, low), fit(mesh, high), is_below(low, high), 0 <= node < mesh.links.size
+  claim is_below(nudged(mesh, low, node, direction), nudged(mesh, high, node, direction))
+
+  links_are_sides(mesh, low, node)
+  links_are_sides(mesh, high, node)
 }
 
 pub spec fn first_crossed(mesh: Mesh, heights: [Int], face: Int) -> Int {
