@@ -131,7 +131,15 @@ pub fn Region.highest(self) -> Covering {
 }
 
 // Returns the tiles that all coverings share, in the reading order of their dark cells.
-pub fn Region.frozen_tiles(self) -> List<Tile> { frozen.tiles(@mesh, @bounds) }
+pub fn Region.frozen_tiles(self) -> List<Tile> {
+  claim every covering: Covering {
+    if @owns(covering) {
+      every tile in result { covering.has(tile) }
+    }
+  }
+
+  frozen.tiles(@mesh, @bounds)
+}
 
 // Returns the same tiles, grouped into areas that are joined by their sides.
 pub fn Region.frozen_areas(self) -> List<List<Tile>> { frozen.areas(@mesh, @bounds) }
@@ -193,9 +201,14 @@ pub fn Covering.grid(self) -> Grid { @mesh.grid }
 // Returns the region's cells, in reading order.
 pub fn Covering.cells(self) -> List<Cell> { @mesh.cells() }
 
+pub spec fn Covering.has(self, tile: Tile) -> Bool {
+  heights.has_tile(@mesh, @heights, tile, @mesh.faces.size)
+}
+
 // Returns the tiles, in the reading order of their dark cells.
 pub fn Covering.tiles(self) -> List<Tile> {
   claim @grid().is_covering(@cells(), result)
+  claim every tile: Tile { result.has(tile) == @has(tile) }
   claim every region: Region {
     if region.owns(self) { region.grid().is_covering(region.cells(), result) }
   }

@@ -10,15 +10,34 @@ import ./heights
 import ./mesh { Mesh }
 
 fn is_frozen(mesh: Mesh, bounds: Extremes, face: Int) -> Bool {
+  proved require bounds.fit(mesh), 0 <= face < mesh.faces.size
+  claim every surface: List<Int> {
+    if result and bounds.admit(mesh, surface) {
+      heights.mate(mesh, surface, face) == heights.mate(mesh, bounds.lowest, face)
+    }
+  } by {
+    heights.one_side_is_crossed(mesh, surface, face)
+    heights.one_side_is_crossed(mesh, bounds.lowest, face)
+  }
+
   (from, to) = mesh.ends(face, heights.crossed_side(mesh, bounds.lowest, face))
   bounds.lowest[from] == bounds.highest[from] and bounds.lowest[to] == bounds.highest[to]
 }
 
+pub spec fn is_shared(mesh: Mesh, bounds: Extremes, tile: Tile) -> Bool {
+  every surface: List<Int> {
+    if bounds.admit(mesh, surface) { heights.has_tile(mesh, surface, tile, mesh.faces.size) }
+  }
+}
+
 pub fn tiles(mesh: Mesh, bounds: Extremes) -> List<Tile> {
   proved require bounds.fit(mesh)
+  claim every tile in result { is_shared(mesh, bounds, tile) }
 
   var found = List<Tile>()
   for number, face in mesh.faces {
+    invariant every tile in found { is_shared(mesh, bounds, tile) }
+
     if face.cell.is_dark() and is_frozen(mesh, bounds, number) {
       found.push(heights.tile_on(mesh, bounds.lowest, number))
     }

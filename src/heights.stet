@@ -140,13 +140,26 @@ pub fn tile_on(mesh: Mesh, heights: [Int], face: Int) -> Tile {
   Tile(mesh.faces[face].cell, mesh.faces[partner(mesh, heights, face)].cell)
 }
 
+// Whether a covering has a tile, with its dark cell among the first count faces.
+pub spec fn has_tile(mesh: Mesh, heights: [Int], tile: Tile, count: Int) -> Bool {
+  mesh.face_at(tile.dark) is some(face)
+    and face < min(count, mesh.faces.size)
+    and tile.dark.is_dark()
+    and mesh.faces[face].cell == tile.dark
+    and mesh.faces.get(mate(mesh, heights, face))?.cell == tile.light
+}
+
 // Returns every tile, in the reading order of their dark cells.
 pub fn tiles(mesh: Mesh, heights: [Int]) -> List<Tile> {
   proved require fit(mesh, heights)
   claim mesh.grid.is_covering(mesh.cells(), result)
+  claim every tile: Tile {
+    result.has(tile) == has_tile(mesh, heights, tile, mesh.faces.size)
+  }
 
   var found = List<Tile>()
   for number, face in mesh.faces {
+    invariant every tile: Tile { found.has(tile) == has_tile(mesh, heights, tile, number) }
     invariant every tile in found { is_inside(mesh, tile) }
     invariant every other in 0..mesh.faces.size {
       times_covered(found, mesh.faces[other].cell) == Int(dark_face(mesh, heights, other) < number)
