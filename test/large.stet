@@ -1,0 +1,71 @@
+// Runs the package on large regions, and checks the answers against known formulas.
+import random
+import shapes
+import tilings { Cell, Grid, Region }
+
+fn verify(what: Str, is_right: Bool) {
+  if not is_right { panic("wrong: {what}") }
+  Console.print("right: {what}")
+}
+
+fn cover_a_million_squares() {
+  order = 707
+  region = Region(:squares, shapes.aztec_diamond(order))
+  var covering = region.lowest(), rng = random.new(1)
+  flips = order * (order + 1) * (2 * order + 1) / 6
+  verify("a diamond's height in flips", covering.distance_to(region.highest()) == flips)
+  verify("nothing is frozen in a diamond", region.frozen_areas().is_empty())
+
+  covering.shuffle(edit rng, 100)
+  verify(
+    "a shuffled diamond is rebuilt from its tiles",
+    region.covering(covering.tiles()) == covering,
+  )
+  verify("its corners", covering.height_map().size == 2 * order * order + 6 * order + 1)
+}
+
+// Its bounding box has 10^10 cells.
+fn cover_a_long_staircase() {
+  steps = 100_000
+  region = Region(:squares, List.filled_by(2 * steps, i => Cell { x: (i + 1) / 2, y: i / 2 }))
+  verify("a staircase is one frozen area", region.frozen_areas().map(area => area.size) == [steps])
+}
+
+// The first hall has a dark cell to spare, but its passage leaves from a light one.
+fn refuse_two_halls() {
+  cells = shapes.rectangle(604, 301).filter(cell => not 301 <= cell.x <= 302 or cell.y == 1)
+  _ = Region(:squares, cells) catch :no_covering(reason) {
+    verify("a hall is a bottleneck", reason.cells.size == reason.neighbors.size + 1)
+    return
+  }
+
+  verify("the halls are refused", false)
+}
+
+fn fill_a_hexagon() {
+  region = Region(:triangles, shapes.hexagon(100, 100, 100))
+  var covering = region.lowest()
+  route = covering.flips_to(region.highest())
+  for flip in route { covering.flip(flip) }
+  verify("a million flips fill a hexagon", route.size == 1_000_000 and covering == region.highest())
+}
+
+// By the arctic circle theorem, a large diamond's top corner is all but surely laid in rows.
+fn sample_a_diamond() {
+  :uniform(covering) = Region(:squares, shapes.aztec_diamond(40)).sample(1) else panic("no limit")
+  tiles = covering.tiles()
+  top = tiles.filter(tile => tile.dark.y < 6)
+  verify("the top of a diamond is brickwork", top.all(tile => tile.dark.y == tile.light.y))
+  verify(
+    "about half of its tiles stand upright",
+    700 < tiles.count(tile => tile.dark.x == tile.light.x) < 940,
+  )
+}
+
+fn main() {
+  cover_a_million_squares()
+  cover_a_long_staircase()
+  refuse_two_halls()
+  fill_a_hexagon()
+  sample_a_diamond()
+}
