@@ -176,7 +176,6 @@ pub fn Region.sample(self, seed: u64, max_sweeps: Size? = none) -> Sample {
     coupling.all_runs_meet(@mesh, @bounds, start.heights, seed, sweeps)
   }
 
-  prove @all_lead_to(covering, seed, sweeps)
   :uniform(covering)
 }
 

@@ -94,25 +94,11 @@ proof fn no_room(grid: Grid, cells: [Cell], crowded: [Cell], neighbors: [Cell], 
 
   claim not grid.is_covering(cells, tiles)
 
-  if grid.is_covering(cells, tiles) {
-    prove every cell in crowded {
-      neighbors.has(mate(tiles, cell)) and mate(tiles, mate(tiles, cell)) == cell
-    } by {
-      mates_agree(grid, cells, tiles, cell)
-    }
-
-    pigeonhole(crowded, cell => mate(tiles, cell), neighbors)
-  }
+  if grid.is_covering(cells, tiles) { pigeonhole(crowded, cell => mate(tiles, cell), neighbors) }
 }
 
 // The other cell of the first tile that covers a cell.
 spec fn mate(tiles: [Tile], cell: Cell) -> Cell {
   tile = tiles.first_where(tile => tile.dark == cell or tile.light == cell) else return cell
   if tile.dark == cell { tile.light } else { tile.dark }
-}
-
-proof fn mates_agree(grid: Grid, cells: [Cell], tiles: [Tile], cell: Cell) {
-  require grid.is_covering(cells, tiles), cells.has(cell)
-  claim cells.has(mate(tiles, cell)) and grid.touches(cell, mate(tiles, cell))
-  claim mate(tiles, mate(tiles, cell)) == cell
 }

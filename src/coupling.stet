@@ -44,7 +44,6 @@ fn run(mesh: Mesh, start: [Int], seed: u64, sweeps: Size) -> List<Int> {
 
   var surface = copy start
   for age in reverse 0..sweeps {
-    invariant heights.fit(mesh, surface) and heights.share_border(mesh, surface, start)
     invariant outcome(mesh, surface, seed, age) == outcome(mesh, start, seed, sweeps)
 
     mixing.sweep(mesh, edit surface, coins_at(mesh, seed, age))

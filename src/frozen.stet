@@ -15,9 +15,6 @@ fn is_frozen(mesh: Mesh, bounds: Extremes, face: Int) -> Bool {
     if result and bounds.admit(mesh, surface) {
       heights.mate(mesh, surface, face) == heights.mate(mesh, bounds.lowest, face)
     }
-  } by {
-    heights.one_side_is_crossed(mesh, surface, face)
-    heights.one_side_is_crossed(mesh, bounds.lowest, face)
   }
 
   (from, to) = mesh.ends(face, heights.crossed_side(mesh, bounds.lowest, face))

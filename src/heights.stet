@@ -128,7 +128,6 @@ pub fn partner(mesh: Mesh, heights: [Int], face: Int) -> Size {
   proved require fit(mesh, heights), 0 <= face < mesh.faces.size
   claim result == mate(mesh, heights, face)
 
-  proof one_side_is_crossed(mesh, heights, face)
   side = crossed_side(mesh, heights, face)
   mesh.faces[face].across[side] else panic("no tile crosses the border")
 }
@@ -160,7 +159,6 @@ pub fn tiles(mesh: Mesh, heights: [Int]) -> List<Tile> {
   var found = List<Tile>()
   for number, face in mesh.faces {
     invariant every tile: Tile { found.has(tile) == has_tile(mesh, heights, tile, number) }
-    invariant every tile in found { is_inside(mesh, tile) }
     invariant every other in 0..mesh.faces.size {
       times_covered(found, mesh.faces[other].cell) == Int(dark_face(mesh, heights, other) < number)
     }

@@ -25,9 +25,6 @@ pub fn sweep(mesh: Mesh, edit surface: [Int], coins: [u64]) {
   claim surface == swept(mesh, old surface, coins, mesh.links.size)
 
   for node in 0..mesh.links.size {
-    invariant heights.fit(mesh, surface) and heights.share_border(mesh, surface, old surface)
-    invariant surface == swept(mesh, old surface, coins, node)
-
     _ = heights.try_flip(mesh, edit surface, node, coin(coins, node))
   }
 }

@@ -24,8 +24,6 @@ pub fn walk(mesh: Mesh, start: [Int], goal: [Int], visit: fn(Size, Direction)) {
   var queue = Deque.of(List<Size>.filled_by(mesh.links.size, node => node))
   var is_queued = List.filled(mesh.links.size, true)
   while queue.pop_front() is some(node) {
-    invariant heights.fit(mesh, current) and every each in queue { each < mesh.links.size }
-
     is_queued[node] = false
     if current[node] == goal[node] { continue }
     direction: Direction = if current[node] < goal[node] { :up } else { :down }

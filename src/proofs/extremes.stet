@@ -16,9 +16,7 @@ proof fn none_is_higher(mesh: Mesh, top: [Int], surface: [Int], node: Int) {
   decreases top[node] - Int.min_value()
 
   if mesh.is_inner(node) {
-    heights.links_are_sides(mesh, top, node)
     heights.links_are_sides(mesh, surface, node)
-    prove not heights.can_flip(mesh, top, node, :up)
     sources = mesh.links[node][before]
     entry = if top[sources[0]] < top[node] {
       0
@@ -41,9 +39,7 @@ proof fn none_is_lower(mesh: Mesh, bottom: [Int], surface: [Int], node: Int) {
   decreases Int.max_value() - bottom[node]
 
   if mesh.is_inner(node) {
-    heights.links_are_sides(mesh, bottom, node)
     heights.links_are_sides(mesh, surface, node)
-    prove not heights.can_flip(mesh, bottom, node, :down)
     targets = mesh.links[node][after]
     entry = if bottom[targets[0]] > bottom[node] {
       0

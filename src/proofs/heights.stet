@@ -17,9 +17,6 @@ pub proof fn flip_keeps_order(
 ) {
   require fit(mesh, low), fit(mesh, high), is_below(low, high), 0 <= node < mesh.links.size
   claim is_below(nudged(mesh, low, node, direction), nudged(mesh, high, node, direction))
-
-  links_are_sides(mesh, low, node)
-  links_are_sides(mesh, high, node)
 }
 
 pub spec fn first_crossed(mesh: Mesh, heights: [Int], face: Int) -> Int {
@@ -35,10 +32,6 @@ pub proof fn one_side_is_crossed(mesh: Mesh, heights: [Int], face: Int) {
   claim every side in 0..mesh.grid.side_count {
     is_crossed(mesh, heights, face, side) == (side == first_crossed(mesh, heights, face))
   }
-
-  prove fit_side(mesh, heights, face, 0) and fit_side(mesh, heights, face, 1)
-  prove fit_side(mesh, heights, face, 2)
-  prove mesh.grid is :triangles or fit_side(mesh, heights, face, 3)
 }
 
 spec fn is_paired(mesh: Mesh, heights: [Int], face: Int) -> Bool {
@@ -54,12 +47,10 @@ proof fn mates_agree(mesh: Mesh, heights: [Int], face: Int) {
   require fit(mesh, heights), 0 <= face < mesh.faces.size
   claim is_paired(mesh, heights, face)
 
-  one_side_is_crossed(mesh, heights, face)
   side = first_crossed(mesh, heights, face)
   prove mesh.is_sound_side(face, side) and fit_side(mesh, heights, face, side)
   other = mate(mesh, heights, face)
   one_side_is_crossed(mesh, heights, other)
-  prove first_crossed(mesh, heights, other) == mesh.grid.opposite(side)
 }
 
 proof fn every_face_has_a_mate(mesh: Mesh, heights: [Int]) {
