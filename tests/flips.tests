@@ -123,3 +123,8 @@ test "a pinched point can have two heights" {
   pinched = covering.height_map().filter(corner => corner.point == Point { x: 1, y: 2 })
   expect pinched.map(corner => corner.height).sorted() == [1, 5]
 }
+
+test "an impossible flip is put in words" {
+  flip = Flip { at: Point { x: 3, y: -1 }, direction: :down }
+  expect "{ImpossibleFlip { flip }}" == "no tiles can flip down at (3, -1)"
+}

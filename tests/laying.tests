@@ -1,5 +1,5 @@
 import shapes
-import tilings { Cell, Grid, Region, Tile }
+import tilings { BadTiles, Cell, Grid, Region, Tile }
 import ./flips { explore }
 import ./model
 
@@ -28,4 +28,12 @@ test "triangles that meet tip to tip aren't a lozenge" {
   region = Region(:triangles, shapes.hexagon(1, 1, 1))
   tile = Tile(Cell { x: 1, y: 0 }, Cell { x: 1, y: 1 })
   expect region.covering([tile]) fails :not_neighbors(tile)
+}
+
+test "each kind of bad tile is put in words" {
+  (a, b) = (Cell { x: 0, y: 0 }, Cell { x: -1, y: 2 })
+  expect "{BadTiles.not_neighbors(Tile(a, b))}" == "the cells (0, 0) and (-1, 2) don't share a side"
+  expect "{BadTiles.outside(b)}" == "the cell (-1, 2) is outside the region"
+  expect "{BadTiles.covered_twice(a)}" == "the cell (0, 0) is covered twice"
+  expect "{BadTiles.uncovered(a)}" == "the cell (0, 0) isn't covered"
 }
