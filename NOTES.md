@@ -12,3 +12,13 @@
 4. No covering is lower than the lowest, or higher than the highest, anywhere.
 5. The frozen tiles are exactly those that every covering has.
 6. A flip sequence can be played flip by flip, and ends at the covering that I asked for.
+
+## Other rules that a user would notice
+- A cell that's listed twice counts once, and the order of the cells makes no difference.
+- A gap that opens to the outside, even through a single corner, isn't a hole.
+- A region that has a hole fails with `has_hole`, even if it couldn't be covered either.
+- The empty region has one covering, with no tiles.
+- Coordinates lie strictly between -2^62 and 2^62.
+- The first corner of each piece, in reading order, has height 0. A point where the region is pinched has a height for each part that meets there.
+- Two coverings are of the same region if they have the same grid and cells, even if those came from separate calls.
+- The same seed gives the same uniform sample, whatever limit it's reached under.
