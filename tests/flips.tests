@@ -91,9 +91,9 @@ test "a flip changes only its own point and the tiles around it" (
 test "a flip that isn't listed fails, and changes nothing" (grid: Grid, seed: u64) {
   start = Region(grid, model.patch(grid, seed)).lowest()
   var covering = copy start
-  for cell in shapes.rectangle(10, 8) {
+  for cell in model.surroundings(model.surroundings(start.cells())) {
     for direction in Direction.all {
-      flip = Flip { at: Point { x: cell.x - 1, y: cell.y - 1 }, direction }
+      flip = Flip { at: Point { x: cell.x, y: cell.y }, direction }
       if start.flips().has(flip) { continue }
       expect covering.flip(flip) fails ImpossibleFlip { flip }
       expect covering == start
@@ -104,7 +104,12 @@ test "a flip that isn't listed fails, and changes nothing" (grid: Grid, seed: u6
 test "the height drops across a tile, and rises by 1 elsewhere" (grid: Grid, seed: u64) {
   region = Region(grid, model.patch(grid, seed))
   covering = region.highest()
-  expect covering.corners_of(Cell { x: -1, y: 0 }) is none
+  for cell in model.surroundings(region.cells()) {
+    is_outside = not region.cells().has(cell)
+    expect (covering.corners_of(cell) is none) == is_outside
+    expect (covering.tile_at(cell) is none) == is_outside
+  }
+
   for cell in region.cells() {
     corners = covering.corners_of(cell) else panic("the cell is in the region")
     tile = covering.tile_at(cell) else panic("the cell is in the region")

@@ -1,24 +1,47 @@
 // Slow, plain answers to compare the package with. They know nothing of heights, and use only the
 // package's types.
-import random
+import random { Rng }
 import shapes
 import tilings { Cell, Grid, Tile }
 
 // A region inside a box of 6 by 5 cells.
 pub type Column = Int where 0 <= it < 6
 pub type Row = Int where 0 <= it < 5
-pub data Sketch { grid: Grid, gaps: List<(Column, Row)> }
+pub data Sketch { grid: Grid, gaps: List<(Column, Row)>, left: Offset, top: Offset }
+
+// A box that starts here may be on either side of an axis, or lie across it.
+pub type Offset = Int where -7 <= it <= 1
 
 pub fn Sketch.cells(self) -> List<Cell> {
-  shapes.rectangle(6, 5).filter(cell => not @gaps.any(((x, y)) => cell == Cell { x, y }))
+  shapes.rectangle(6, 5)
+    .filter(cell => not @gaps.any(((x, y)) => cell == Cell { x, y }))
+    .map(cell => moved(cell, @left, @top))
+}
+
+pub fn moved(cell: Cell, right: Int, down: Int) -> Cell {
+  Cell { x: cell.x + right, y: cell.y + down }
+}
+
+// Returns a box of 6 by 5 cells, at a random Offset each way.
+pub fn random_box(edit rng: Rng) -> List<Cell> {
+  (left, top) = (rng.between(-7, 1), rng.between(-7, 1))
+  shapes.rectangle(6, 5).map(cell => moved(cell, left, top))
+}
+
+// Returns the smallest box that holds the cells, with one more cell on every side.
+pub fn surroundings(cells: [Cell]) -> List<Cell> {
+  (columns, rows) = (cells.map(cell => cell.x), cells.map(cell => cell.y))
+  (left, right) = (columns.min() else 0, columns.max() else 0)
+  (top, bottom) = (rows.min() else 0, rows.max() else 0)
+  shapes.rectangle(right - left + 3, bottom - top + 3).map(cell => moved(cell, left - 1, top - 1))
 }
 
 // Returns a region that can be covered and has no hole. It's a box with some tiles cut out of it,
 // and is often pinched or in pieces.
 pub fn patch(grid: Grid, seed: u64) -> List<Cell> {
   var rng = random.new(seed)
-  box = shapes.rectangle(6, 5)
   loop {
+    box = random_box(edit rng)
     var cells = copy box
     for _ in 0..rng.below(7) {
       cell = box[rng.below(box.size)]
@@ -68,12 +91,11 @@ pub fn covers(grid: Grid, cells: [Cell], tiles: [Tile]) -> Bool {
     and used.size == 2 * tiles.size
 }
 
-// Returns the missing cells that water can't reach from outside, even through a corner. The cells
-// have to be inside a Sketch's box.
+// Returns the missing cells that water can't reach from outside, even through a corner.
 pub fn enclosed(grid: Grid, cells: [Cell]) -> Set<Cell> {
-  margin = shapes.rectangle(8, 7).map(cell => Cell { x: cell.x - 1, y: cell.y - 1 })
+  margin = surroundings(cells)
   var dry = Set.of(margin).difference(Set.of(cells))
-  var wet: List<Cell> = [Cell { x: -1, y: -1 }]
+  var wet: List<Cell> = [margin[0]]
   while wet.pop() is some(cell) {
     if not dry.swap_remove(cell) { continue }
     for y in cell.y - 1..=cell.y + 1 {

@@ -40,7 +40,7 @@ test "a region with even colors is covered, unless it can't be or has a hole" (
   seed: u64,
 ) {
   var rng = random.new(seed)
-  box = shapes.rectangle(6, 5)
+  box = model.random_box(edit rng)
   for count in 6..15 {
     dark = rng.sample(box.filter(model.is_dark), count)
     light = rng.sample(box.filter(cell => not model.is_dark(cell)), count)
