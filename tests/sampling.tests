@@ -3,7 +3,7 @@ import shapes
 import tilings { Covering, Grid, Region, Tile }
 import ./flips { explore }
 import ./model
-import ./shuffling { chi_squared }
+import ./shuffling { chi_squared, expect_fair_and_independent, rooms }
 
 fn uniform(region: Region, seed: u64) -> Covering {
   :uniform(covering) = region.sample(seed) else panic("there was no limit")
@@ -65,4 +65,19 @@ test "all coverings are drawn equally often" {
   var counts = Map<List<Tile>, Int>()
   for seed in 0..4000 { counts.increment(uniform(region, u64(seed)).tiles()) }
   expect counts.size == outcomes and chi_squared(counts, outcomes) < bound
+}
+
+test "a large region's sample is where hundreds of sweeps lead" (seed: u64) {
+  region = Region(:squares, shapes.aztec_diamond(10))
+  covering = uniform(region, seed)
+  var sweeps = 1
+  while region.sample(seed, sweeps) is :unmet(_) { sweeps *= 2 }
+  expect sweeps > 64
+  expect replayed(region.lowest(), seed, sweeps) == covering
+  expect replayed(region.highest(), seed, sweeps) == covering
+}
+
+test "far more than 64 rooms are each sampled fairly, and no two go together" {
+  region = rooms(150)
+  expect_fair_and_independent(List.filled_by(400, seed => uniform(region, u64(seed))))
 }

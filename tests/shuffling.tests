@@ -1,6 +1,6 @@
 import random
 import shapes
-import tilings { Grid, Region, Tile }
+import tilings { Covering, Grid, Region, Tile }
 import ./model
 
 // Pearson's statistic for the counts, against equal shares for this many outcomes.
@@ -39,4 +39,33 @@ test "a long shuffle visits all the coverings about equally" {
 
   // With 36 outcomes, a fair draw passes 67 once in a thousand tries.
   expect counts.size == 36 and chi_squared(counts, 36) < 67.0
+}
+
+// Returns a row of separate rooms. Each has one inner point, and so can be covered in two ways.
+pub fn rooms(count: Size) -> Region {
+  Region(:squares, shapes.rectangle(3 * count, 2).filter(cell => cell.x % 3 != 2))
+}
+
+// Of 400 fair tosses, the heads are over 60 from half in about one try in a billion. That leaves
+// room to try every pair of rooms.
+pub fn expect_fair_and_independent(coverings: [Covering]) {
+  require coverings.size == 400
+
+  draws = coverings.map(covering => covering.flips().map(flip => flip.direction is :up))
+  for room in 0..draws[0].size {
+    expect 140 <= draws.count(draw => draw[room]) <= 260
+    for other in 0..room {
+      expect 140 <= draws.count(draw => draw[room] == draw[other]) <= 260
+    }
+  }
+}
+
+test "a sweep tosses a separate coin for each of far more than 64 rooms" {
+  var covering = rooms(150).lowest(), rng = random.new(1), seen = List<Covering>()
+  for _ in 0..400 {
+    covering.shuffle(edit rng, 1)
+    seen.push(covering)
+  }
+
+  expect_fair_and_independent(seen)
 }
