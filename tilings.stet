@@ -278,7 +278,13 @@ pub fn Covering.shuffle(edit self, edit rng: Rng, sweeps: Size) {
     if region.owns(old self) { region.owns(self) }
   }
 
-  for _ in 0..sweeps {
+  claim @heights == mixing.shuffled(@mesh, old @heights, old rng, sweeps)
+  claim identical(rng, mixing.after_sweeps(@mesh, old rng, sweeps))
+
+  for done in 0..sweeps {
+    invariant @heights == mixing.shuffled(@mesh, old @heights, old rng, done)
+    invariant identical(rng, mixing.after_sweeps(@mesh, old rng, done))
+
     mixing.sweep(@mesh, edit @heights, mixing.toss(@mesh, edit rng))
   }
 }

@@ -54,8 +54,15 @@ fn run(mesh: Mesh, start: [Int], seed: u64, sweeps: Size) -> List<Int> {
 
 // age is the number of sweeps that come after this one.
 fn coins_at(mesh: Mesh, seed: u64, age: Int) -> List<u64> {
+  claim result == coins_of(mesh, seed, age)
+
   var rng = random.stream(seed, age)
   mixing.toss(mesh, edit rng)
+}
+
+// Each sweep reads a stream of its own from the start, and reads the same one in every run.
+spec fn coins_of(mesh: Mesh, seed: u64, age: Int) -> [u64] {
+  mixing.tossed(mesh, random.stream(seed, age))
 }
 
 // Where heights that are started this many sweeps ago are at the present.
@@ -63,7 +70,7 @@ pub spec fn outcome(mesh: Mesh, start: [Int], seed: u64, sweeps: Size) -> [Int] 
   decreases sweeps
 
   if sweeps == 0 { return start }
-  coins = coins_at(mesh, seed, sweeps - 1)
+  coins = coins_of(mesh, seed, sweeps - 1)
   outcome(mesh, mixing.swept(mesh, start, coins, mesh.links.size), seed, sweeps - 1)
 }
 
@@ -73,7 +80,7 @@ proof fn runs_keep_order(mesh: Mesh, low: [Int], high: [Int], seed: u64, sweeps:
   decreases sweeps
 
   if sweeps > 0 {
-    (coins, count) = (coins_at(mesh, seed, sweeps - 1), mesh.links.size)
+    (coins, count) = (coins_of(mesh, seed, sweeps - 1), mesh.links.size)
     mixing.sweep_keeps_order(mesh, low, high, coins, count)
     lower = mixing.swept(mesh, low, coins, count)
     higher = mixing.swept(mesh, high, coins, count)

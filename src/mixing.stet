@@ -10,7 +10,45 @@ import ./mesh { Mesh }
 
 // Returns the coins for one sweep, 64 to a number.
 pub fn toss(mesh: Mesh, edit rng: Rng) -> List<u64> {
-  List.filled_by(mesh.links.size.ceil_div(64), _ => rng.next())
+  claim result == tossed(mesh, old rng)
+  claim identical(rng, after_sweeps(mesh, old rng, 1))
+
+  var coins = List<u64>()
+  for count in 0..mesh.links.size.ceil_div(64) {
+    invariant coins == numbers(old rng, count) and identical(rng, advanced(old rng, count))
+
+    coins.push(rng.next())
+  }
+
+  coins
+}
+
+// The generator's next numbers, enough of them to give each inner node a bit of its own.
+pub spec fn tossed(mesh: Mesh, rng: Rng) -> [u64] { numbers(rng, (mesh.links.size + 63) / 64) }
+
+// A generator once it has given the coins for this many sweeps.
+pub spec fn after_sweeps(mesh: Mesh, rng: Rng, sweeps: Int) -> Rng {
+  if sweeps <= 0 { return rng }
+  earlier = after_sweeps(mesh, rng, sweeps - 1)
+  advanced(earlier, tossed(mesh, earlier).size)
+}
+
+spec fn numbers(rng: Rng, count: Int) -> [u64] {
+  claim result.size == max(count, 0)
+
+  if count <= 0 { [] } else { numbers(rng, count - 1) + [draw(advanced(rng, count - 1)).0] }
+}
+
+// A generator once it has given this many numbers.
+spec fn advanced(rng: Rng, count: Int) -> Rng {
+  if count <= 0 { rng } else { draw(advanced(rng, count - 1)).1 }
+}
+
+// Rng.next, in a form that a claim can call.
+fn draw(rng: Rng) -> (u64, Rng) {
+  var next = copy rng
+  number = next.next()
+  (number, next)
 }
 
 fn coin(coins: [u64], node: Size) -> Direction {
@@ -38,6 +76,13 @@ spec fn coin_for(coins: [u64], node: Size) -> Direction {
 pub spec fn swept(mesh: Mesh, start: [Int], coins: [u64], count: Size) -> [Int] {
   if count == 0 { return start }
   heights.nudged(mesh, swept(mesh, start, coins, count - 1), count - 1, coin_for(coins, count - 1))
+}
+
+// The heights after this many sweeps, each of which tosses new coins.
+pub spec fn shuffled(mesh: Mesh, start: [Int], rng: Rng, sweeps: Int) -> [Int] {
+  if sweeps <= 0 { return start }
+  coins = tossed(mesh, after_sweeps(mesh, rng, sweeps - 1))
+  swept(mesh, shuffled(mesh, start, rng, sweeps - 1), coins, mesh.links.size)
 }
 
 pub proof fn sweep_keeps_order(mesh: Mesh, low: [Int], high: [Int], coins: [u64], count: Size) {
