@@ -54,7 +54,10 @@ pub fn Mesh.new(grid: Grid, cells: [Cell]) -> Mesh {
   prove faces.map(face => face.cell) == ordered
   (links, fans) = link_nodes(grid, faces, inner_count)
   mesh = Mesh { grid, faces, points, links, face_numbers }
-  if not mesh.check_sides() or not mesh.check_links(fans) { panic("the mesh was built wrongly") }
+  if not mesh.check_sides() or not mesh.check_order() or not mesh.check_links(fans) {
+    panic("the mesh was built wrongly")
+  }
+
   mesh
 }
 
@@ -64,6 +67,13 @@ pub fn Mesh.face_at(self, cell: Cell) -> Size? { try @face_numbers.get(cell) }
 
 // Returns the inner node at a point. Only the border has points with more than one node.
 pub fn Mesh.inner_node_at(self, point: Point) -> Size? {
+  claim if result is some(node) { node < @links.size and @points[node] == point }
+  claim if @is_sound() {
+    every node in 0..@links.size {
+      if @points[node] == point { result == node }
+    }
+  }
+
   inner = @points[..@links.size]
   node = inner.partition_point(each => (each.y, each.x) < (point.y, point.x))
   if node < inner.size and inner[node] == point { node } else { none }

@@ -38,13 +38,26 @@ test "the check notices a mesh that was built wrongly" {
   var mesh = Mesh(:squares, shapes.rectangle(2, 2))
   fans: List<Fan> = [[0, 3, 3]]
   expect mesh.check_sides() and mesh.check_links(fans)
-  match each(0..5) {
+  match each(0..6) {
     0 => mesh.faces[0].across[1] = none
     1 => mesh.faces[0].across[1] = 2
     2 => mesh.faces[3].cell = Cell { x: 5, y: 5 }
     3 => mesh.faces[1].corners[0] = 1
+    4 => mesh.points[0] = Point { x: 1, y: -1 }
     else => mesh.links[0][before][2] = 1
   }
 
   expect not mesh.check_sides() or not mesh.check_links(fans)
+}
+
+test "the check notices inner nodes that are out of order, or at the same point" {
+  var mesh = Mesh(:squares, shapes.rectangle(3, 3))
+  expect mesh.check_order()
+  match each(0..3) {
+    0 => mesh.points.swap(0, 1)
+    1 => mesh.points.swap(1, 2)
+    else => mesh.points[3] = mesh.points[2]
+  }
+
+  expect not mesh.check_order()
 }

@@ -5,6 +5,7 @@ part of mesh
 
 pub spec fn Mesh.is_sound(self) -> Bool {
   @links.size <= @points.size
+    and is_in_reading_order(@points, @links.size)
     and (every _, face in @face_numbers { face < @faces.size })
     and (every face in 0..@faces.size { @face_at(@faces[face].cell) == face })
     and (every face in 0..@faces.size {
@@ -17,17 +18,30 @@ pub spec fn Mesh.is_sound(self) -> Bool {
     }
 }
 
+// Whether the first points are in reading order, with no repeats.
+spec fn is_in_reading_order(points: [Point], count: Int) -> Bool {
+  opaque
+
+  count <= points.size and every later in 0..count {
+    every earlier in 0..later { precedes(points[earlier], points[later]) }
+  }
+}
+
+spec fn precedes(a: Point, b: Point) -> Bool { a.y < b.y or (a.y == b.y and a.x < b.x) }
+
 pub spec fn Mesh.has_side(self, from: Int, to: Int) -> Bool {
   any face in 0..@faces.size {
     any side in 0..@grid.side_count { @ends(face, side).0 == from and @ends(face, side).1 == to }
   }
 }
 
-// A side is among the links of each inner node that it touches. Either it's on the border and
-// touches none, or the face across it is a neighbor that has the same side.
+// A side starts at its cell's corner, and is among the links of each inner node that it touches.
+// Either it's on the border and touches none, or the face across it is a neighbor that has the same
+// side.
 pub fn Mesh.is_sound_side(self, face: Int, side: Int) -> Bool {
   (from, to) = @ends(face, side)
   if from == to or from >= @points.size or to >= @points.size { return false }
+  if @points[from] != @grid.corner(@faces[face].cell, side) { return false }
   if @is_inner(from) and not lists(@links[from][after], to) { return false }
   if @is_inner(to) and not lists(@links[to][before], from) { return false }
 
@@ -56,6 +70,20 @@ fn Mesh.check_sides(self) -> Bool {
     for side in 0..@grid.side_count {
       if not @is_sound_side(face, side) { return false }
     }
+  }
+
+  true
+}
+
+fn Mesh.check_order(self) -> Bool {
+  claim if result { is_in_reading_order(@points, @links.size) }
+
+  if @links.size > @points.size { return false }
+  for node in 1..@links.size {
+    invariant is_in_reading_order(@points, min(node, @links.size))
+
+    (earlier, later) = (@points[node - 1], @points[node])
+    if (earlier.y, earlier.x) >= (later.y, later.x) { return false }
   }
 
   true
