@@ -7,6 +7,7 @@ import ./src/border
 import ./src/bottleneck
 import ./src/coupling
 import ./src/extremes
+import ./src/flipping
 import ./src/frozen
 import ./src/grid
 import ./src/heights
@@ -23,10 +24,7 @@ pub type Tile = grid.Tile
 pub type Bottleneck = bottleneck.Bottleneck
 pub type BadTiles = laying.BadTiles
 pub type Direction = heights.Direction
-
-// Turns the two dominoes or three lozenges that surround a point. That raises or lowers the point's
-// height by 4 among squares and by 3 among triangles, and leaves every other height alone.
-pub data Flip { at: Point, direction: Direction }
+pub type Flip = flipping.Flip
 
 pub data ImpossibleFlip { flip: Flip }
 
@@ -241,18 +239,16 @@ fn Covering.corner(self, node: Size) -> Corner {
   Corner { point: @mesh.points[node], height: @heights[node] }
 }
 
+// Whether a flip is at an inner point, and moving that point's height would leave a covering.
+pub spec fn Covering.allows(self, flip: Flip) -> Bool {
+  flipping.is_possible(@mesh, @heights, flip)
+}
+
 // Returns the flips that are possible now, in reading order.
 pub fn Covering.flips(self) -> List<Flip> {
-  var found = List<Flip>()
-  for node in 0..@mesh.links.size {
-    for direction in Direction.all {
-      if heights.can_flip(@mesh, @heights, node, direction) {
-        found.push(Flip { at: @mesh.points[node], direction })
-      }
-    }
-  }
+  claim every flip: Flip { result.has(flip) == @allows(flip) }
 
-  found
+  flipping.possible(@mesh, @heights)
 }
 
 // Makes a flip. If it isn't possible, nothing changes.
@@ -262,12 +258,14 @@ pub fn Covering.flip(edit self, flip: Flip) fails ImpossibleFlip {
     if region.owns(old self) { region.owns(self) }
   }
 
+  claim succeeds == (old self).allows(flip)
   claim if fails { identical(self, old self) }
-
-  node = @mesh.inner_node_at(flip.at) else fail ImpossibleFlip { flip }
-  if not heights.try_flip(@mesh, edit @heights, node, flip.direction) {
-    fail ImpossibleFlip { flip }
+  claim if succeeds { @heights == flipping.flipped(@mesh, old @heights, flip) }
+  claim every tile: Tile {
+    if not @grid().has_corner(tile.dark, flip.at) { @has(tile) == (old self).has(tile) }
   }
+
+  if not flipping.try_flip(@mesh, edit @heights, flip) { fail ImpossibleFlip { flip } }
 }
 
 // Mixes the covering by random flips. Each sweep tries one flip at each inner point. No number of
@@ -305,6 +303,3 @@ pub fn Covering.distance_to(self, goal: Covering) -> Size fails DifferentRegions
   if @mesh != goal.mesh { fail DifferentRegions {} }
   route.distance(@mesh, @heights, goal.heights)
 }
-
-// Returns the flip that undoes this one.
-pub fn Flip.reversed(self) -> Flip { Flip { at: @at, direction: @direction.reversed() } }

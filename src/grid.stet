@@ -62,6 +62,10 @@ pub fn Grid.corners(self, cell: Cell) -> List<Point> {
   List.filled_by(@side_count, corner => @corner(cell, corner))
 }
 
+pub spec fn Grid.has_corner(self, cell: Cell, point: Point) -> Bool {
+  any corner in 0..@side_count { @corner(cell, corner) == point }
+}
+
 // Returns the points around a tile, clockwise, for drawing it. A domino has six, since it has one
 // in the middle of each long side.
 pub fn Grid.outline(self, tile: Tile) -> List<Point> {

@@ -84,6 +84,12 @@ pub spec fn may_flip(mesh: Mesh, heights: [Int], node: Int, direction: Direction
 // The heights after trying a flip.
 pub spec fn nudged(mesh: Mesh, heights: [Int], node: Int, direction: Direction) -> [Int] {
   if not may_flip(mesh, heights, node, direction) { return heights }
+  moved(mesh, heights, node, direction)
+}
+
+// The heights with one node moved as far as a flip would take it.
+pub spec fn moved(mesh: Mesh, heights: [Int], node: Int, direction: Direction) -> [Int] {
+  if not 0 <= node < heights.size { return heights }
   step = if direction is :up { mesh.grid.side_count } else { -mesh.grid.side_count }
   heights.with_item_at(node, heights[node] + step)
 }
@@ -103,7 +109,7 @@ pub inline fn try_flip(mesh: Mesh, edit heights: [Int], node: Int, direction: Di
 }
 
 // Whether a tile lies across a side.
-pub fn is_crossed(mesh: Mesh, heights: [Int], face: Int, side: Int) -> Bool {
+pub spec fn is_crossed(mesh: Mesh, heights: [Int], face: Int, side: Int) -> Bool {
   (from, to) = mesh.ends(face, side)
   heights[to] < heights[from]
 }
@@ -113,7 +119,8 @@ pub fn crossed_side(mesh: Mesh, heights: [Int], face: Int) -> Int {
   claim 0 <= result < mesh.grid.side_count and is_crossed(mesh, heights, face, result)
 
   for side in 0..mesh.grid.side_count {
-    if is_crossed(mesh, heights, face, side) { return side }
+    (from, to) = mesh.ends(face, side)
+    if heights[to] < heights[from] { return side }
   }
 
   panic("the height can't rise all the way around a cell")

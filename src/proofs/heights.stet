@@ -7,6 +7,17 @@ pub proof fn flip_keeps_fit(mesh: Mesh, heights: [Int], node: Int, direction: Di
   claim fit(mesh, nudged(mesh, heights, node, direction))
 }
 
+// Looking at a node's links is enough to tell whether moving it would leave a covering.
+pub proof fn may_flip_if_it_fits(mesh: Mesh, heights: [Int], node: Int, direction: Direction) {
+  require fit(mesh, heights), 0 <= node < mesh.links.size
+  claim may_flip(mesh, heights, node, direction) == fit(mesh, moved(mesh, heights, node, direction))
+
+  flip_keeps_fit(mesh, heights, node, direction)
+  links_are_sides(mesh, heights, node)
+  next = moved(mesh, heights, node, direction)
+  if fit(mesh, next) { links_are_sides(mesh, next, node) }
+}
+
 // The lower covering can only catch up with the higher one at a node if that one flips too.
 pub proof fn flip_keeps_order(
   mesh: Mesh,

@@ -1,0 +1,83 @@
+// Flips as a user sees them, named by a point and not by a node.
+
+import ./grid { Point }
+import ./heights { Direction }
+import ./mesh { Mesh }
+
+// Turns the two dominoes or three lozenges that surround a point. That raises or lowers the point's
+// height by 4 among squares and by 3 among triangles, and leaves every other height alone.
+pub data Flip { at: Point, direction: Direction }
+
+// Returns the flip that undoes this one.
+pub fn Flip.reversed(self) -> Flip { Flip { at: @at, direction: @direction.reversed() } }
+
+// The inner node at a point, found without relying on their order.
+spec fn node_at(mesh: Mesh, point: Point) -> Int? {
+  node = try mesh.points.find(point)
+  if node < mesh.links.size { node } else { none }
+}
+
+// The heights after a flip, whether or not they're a covering's.
+pub spec fn flipped(mesh: Mesh, surface: [Int], flip: Flip) -> [Int] {
+  node = node_at(mesh, flip.at) else return surface
+  heights.moved(mesh, surface, node, flip.direction)
+}
+
+// A flip is possible if it's at an inner point, and leaves the heights of a covering.
+pub spec fn is_possible(mesh: Mesh, surface: [Int], flip: Flip) -> Bool {
+  node_at(mesh, flip.at) is not none and heights.fit(mesh, flipped(mesh, surface, flip))
+}
+
+// Returns the flips that are possible, in reading order.
+pub fn possible(mesh: Mesh, surface: [Int]) -> List<Flip> {
+  proved require heights.fit(mesh, surface)
+  claim every flip: Flip { result.has(flip) == is_possible(mesh, surface, flip) }
+
+  var found = List<Flip>()
+  for node in 0..mesh.links.size {
+    invariant every flip: Flip {
+      found.has(flip)
+        == (node_at(mesh, flip.at) is some(at)
+          and at < node
+          and heights.may_flip(mesh, surface, at, flip.direction))
+    }
+
+    proof node_is_found(mesh, node)
+    at = mesh.points[node]
+    if heights.can_flip(mesh, surface, node, :down) { found.push(Flip { at, direction: :down }) }
+    if heights.can_flip(mesh, surface, node, :up) { found.push(Flip { at, direction: :up }) }
+  }
+
+  prove every flip: Flip { found.has(flip) == is_possible(mesh, surface, flip) } by {
+    if node_at(mesh, flip.at) is some(node) {
+      heights.may_flip_if_it_fits(mesh, surface, node, flip.direction)
+    }
+  }
+
+  found
+}
+
+// Makes a flip if it's possible, and returns whether it was.
+pub fn try_flip(mesh: Mesh, edit surface: [Int], flip: Flip) -> Bool {
+  proved require heights.fit(mesh, surface)
+  claim heights.fit(mesh, surface) and heights.share_border(mesh, surface, old surface)
+  claim result == is_possible(mesh, old surface, flip)
+  claim surface == if result { flipped(mesh, old surface, flip) } else { old surface }
+
+  node = mesh.inner_node_at(flip.at) else return false
+  proof node_is_found(mesh, node)
+  proof heights.may_flip_if_it_fits(mesh, surface, node, flip.direction)
+  heights.try_flip(mesh, edit surface, node, flip.direction)
+}
+
+proof fn node_is_found(mesh: Mesh, node: Int) {
+  require mesh.is_sound(), 0 <= node < mesh.links.size
+  claim node_at(mesh, mesh.points[node]) == node
+}
+
+// A cell's tile depends only on the heights at its corners.
+pub proof fn other_tiles_stay(mesh: Mesh, surface: [Int], flip: Flip, face: Int) {
+  require heights.fit(mesh, surface), is_possible(mesh, surface, flip), 0 <= face < mesh.faces.size
+  require not mesh.grid.has_corner(mesh.faces[face].cell, flip.at)
+  claim heights.mate(mesh, flipped(mesh, surface, flip), face) == heights.mate(mesh, surface, face)
+}
