@@ -287,15 +287,21 @@ pub fn Covering.shuffle(edit self, edit rng: Rng, sweeps: Size) {
   }
 }
 
+// Whether both have the same grid and cells, even if those came from separate calls.
+pub spec fn Covering.shares_region_with(self, other: Covering) -> Bool { @mesh == other.mesh }
+
+// Whether this is where the first count flips lead from another covering.
+pub spec fn Covering.is_reached(self, start: Covering, flips: [Flip], count: Int) -> Bool {
+  @heights == route.played(start.mesh, start.heights, flips, count)
+}
+
 // Returns a shortest sequence of flips that turns this covering into another of the same region.
 pub fn Covering.flips_to(self, goal: Covering) -> List<Flip> fails DifferentRegions {
-  if @mesh != goal.mesh { fail DifferentRegions {} }
-  var found = List<Flip>()
-  route.walk(@mesh, @heights, goal.heights, (node, direction) => {
-    found.push(Flip { at: @mesh.points[node], direction })
-  })
+  claim succeeds == @shares_region_with(goal)
+  claim if succeeds { route.leads_to(@mesh, @heights, result, goal.heights) }
 
-  found
+  if @mesh != goal.mesh { fail DifferentRegions {} }
+  route.find(@mesh, @heights, goal.heights)
 }
 
 // Returns how many flips flips_to would return, without listing them.

@@ -12,7 +12,7 @@ pub data Flip { at: Point, direction: Direction }
 pub fn Flip.reversed(self) -> Flip { Flip { at: @at, direction: @direction.reversed() } }
 
 // The inner node at a point, found without relying on their order.
-spec fn node_at(mesh: Mesh, point: Point) -> Int? {
+pub spec fn node_at(mesh: Mesh, point: Point) -> Int? {
   node = try mesh.points.find(point)
   if node < mesh.links.size { node } else { none }
 }
@@ -70,7 +70,7 @@ pub fn try_flip(mesh: Mesh, edit surface: [Int], flip: Flip) -> Bool {
   heights.try_flip(mesh, edit surface, node, flip.direction)
 }
 
-proof fn node_is_found(mesh: Mesh, node: Int) {
+pub proof fn node_is_found(mesh: Mesh, node: Int) {
   require mesh.is_sound(), 0 <= node < mesh.links.size
   claim node_at(mesh, mesh.points[node]) == node
 }

@@ -4,6 +4,7 @@
 // low, or the highest of those that are too high. No node ever flips away from its goal, so no
 // sequence is shorter.
 
+import ./flipping { Flip }
 import ./heights { Direction }
 import ./mesh { Mesh }
 
@@ -14,21 +15,38 @@ pub fn distance(mesh: Mesh, start: [Int], goal: [Int]) -> Size {
   total / mesh.grid.side_count
 }
 
-// Calls visit with each flip of the sequence, in order.
-pub fn walk(mesh: Mesh, start: [Int], goal: [Int], visit: fn(Size, Direction)) {
-  proved require heights.fit(mesh, start)
+// The heights after the first count flips.
+pub spec fn played(mesh: Mesh, start: [Int], flips: [Flip], count: Int) -> [Int] {
+  flip = flips.get(count - 1) else return start
+  flipping.flipped(mesh, played(mesh, start, flips, count - 1), flip)
+}
 
-  var current = copy start
+// Whether each flip is possible when its turn comes, and the last one leaves the goal.
+pub spec fn leads_to(mesh: Mesh, start: [Int], flips: [Flip], goal: [Int]) -> Bool {
+  played(mesh, start, flips, flips.size) == goal and every turn, flip in flips {
+    flipping.is_possible(mesh, played(mesh, start, flips, turn), flip)
+  }
+}
+
+pub fn find(mesh: Mesh, start: [Int], goal: [Int]) -> List<Flip> {
+  proved require heights.fit(mesh, start)
+  claim leads_to(mesh, start, result, goal)
+
+  var current = copy start, found = List<Flip>()
 
   // These are the nodes that may be able to flip. A queue makes the change spread like a wave.
   var queue = Deque.of(List<Size>.filled_by(mesh.links.size, node => node))
   var is_queued = List.filled(mesh.links.size, true)
   while queue.pop_front() is some(node) {
+    invariant heights.fit(mesh, current) and leads_to(mesh, start, found, current)
+
     is_queued[node] = false
     if current[node] == goal[node] { continue }
     direction: Direction = if current[node] < goal[node] { :up } else { :down }
+    spec earlier = current
     if not heights.try_flip(mesh, edit current, node, direction) { continue }
-    visit(node, direction)
+    proof one_more_flip(mesh, start, found, earlier, node, direction)
+    found.push(Flip { at: mesh.points[node], direction })
 
     // The node can't go further until its neighbors have flipped, and they will queue it again.
     for others in mesh.links[node] {
@@ -41,4 +59,26 @@ pub fn walk(mesh: Mesh, start: [Int], goal: [Int], visit: fn(Size, Direction)) {
   }
 
   if current != goal { panic("flips lead from any covering to any other") }
+  found
+}
+
+proof fn one_more_flip(
+  mesh: Mesh,
+  start: [Int],
+  flips: [Flip],
+  end: [Int],
+  node: Int,
+  direction: Direction,
+) {
+  require heights.fit(mesh, end), leads_to(mesh, start, flips, end)
+  require heights.may_flip(mesh, end, node, direction)
+
+  spec longer = flips + [Flip { at: mesh.points[node], direction }]
+  claim leads_to(mesh, start, longer, heights.nudged(mesh, end, node, direction))
+
+  flipping.node_is_found(mesh, node)
+  heights.flip_keeps_fit(mesh, end, node, direction)
+  prove every turn in 0..=flips.size {
+    played(mesh, start, longer, turn) == played(mesh, start, flips, turn)
+  }
 }

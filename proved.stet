@@ -1,0 +1,19 @@
+// Rules that take several calls to state. Each makes the calls that a user would.
+
+import ./tilings { Covering, Region }
+
+// Rule 6: no flip of a sequence fails, and the last one leaves the covering that was asked for.
+pub fn a_sequence_plays_back(region: Region, start: Covering, goal: Covering) -> Bool {
+  proved require region.owns(start), region.owns(goal)
+  claim succeeds and result
+
+  var covering = copy start
+  flips = start.flips_to(goal)
+  for turn, flip in flips {
+    invariant region.owns(covering) and covering.is_reached(start, flips, turn)
+
+    covering.flip(flip)
+  }
+
+  covering == goal
+}
