@@ -100,6 +100,21 @@ internal fn Grid.neighbor(self, cell: Cell, side: Int) -> Cell? {
   Cell { x: try Coordinate.of(cell.x + right), y: try Coordinate.of(cell.y + down) }
 }
 
+// The side of a cell that has another cell across it.
+internal spec fn Grid.side_toward(self, cell: Cell, other: Cell) -> Int {
+  if @neighbor(cell, 0) == other { return 0 }
+  if @neighbor(cell, 1) == other { return 1 }
+  if @neighbor(cell, 2) == other { 2 } else { 3 }
+}
+
+internal proof fn Grid.one_neighbor_is(self, cell: Cell, other: Cell) {
+  require @touches(cell, other)
+  claim @side_toward(cell, other) < @side_count
+  claim every side in 0..@side_count {
+    (@neighbor(cell, side) == other) == (side == @side_toward(cell, other))
+  }
+}
+
 // In both tables, a triangle's fourth entry is never read.
 table corner_offsets(grid: Grid, is_dark: Bool) -> [(Int, Int); 4] {
   :squares   | true  => [(0, 0), (1, 0), (1, 1), (0, 1)]

@@ -44,7 +44,7 @@ pub fn Mesh.new(grid: Grid, cells: [Cell]) -> Mesh {
   prove every cell: Cell { ordered.has(cell) == cells.has(cell) }
   var face_numbers = Map<Cell, Size>()
   for number, cell in ordered {
-    invariant every _, face in face_numbers { face < number }
+    invariant every key, face in face_numbers { face < number and ordered[face] == key }
 
     face_numbers[cell] = number
   }
@@ -103,7 +103,7 @@ pub fn Mesh.pieces(self, is_open: fn(Int, Int) -> Bool) -> List<Size> {
 }
 
 fn unnumbered_face(grid: Grid, cell: Cell, face_numbers: Map<Cell, Size>) -> Face {
-  claim result.cell == cell
+  claim result.cell == cell and sees_neighbors(grid, result, face_numbers)
 
   var across: [Size?; 4] = [none; 4]
   for side in 0..grid.side_count {
@@ -122,7 +122,9 @@ data Node { slot: Size, point: Point, is_on_border: Bool }
 
 // Fills in the faces' corners. Returns each node's point, and the number of inner nodes.
 fn number_corners(grid: Grid, edit faces: [Face]) -> (List<Point>, Size) {
-  claim every number, face in faces { face.cell == (old faces)[number].cell }
+  claim every number, face in faces {
+    face.cell == (old faces)[number].cell and face.across == (old faces)[number].across
+  }
 
   first_slots = join_corners(grid, faces)
   var nodes = find_nodes(grid, faces, first_slots)

@@ -1,12 +1,13 @@
-// What the proofs need to know about a mesh. How a mesh is built isn't proved, so each is checked
-// once, when it's made.
+// What the proofs need to know about a mesh. How its nodes are found isn't proved, so each mesh is
+// checked once, when it's made.
 
 part of mesh
 
 pub spec fn Mesh.is_sound(self) -> Bool {
   @links.size <= @points.size
     and is_in_reading_order(@points, @links.size)
-    and (every _, face in @face_numbers { face < @faces.size })
+    and (every cell, face in @face_numbers { face < @faces.size and @faces[face].cell == cell })
+    and (every face in @faces { sees_neighbors(@grid, face, @face_numbers) })
     and (every face in 0..@faces.size { @face_at(@faces[face].cell) == face })
     and (every face in 0..@faces.size {
       every side in 0..@grid.side_count { @is_sound_side(face, side) }
@@ -16,6 +17,19 @@ pub spec fn Mesh.is_sound(self) -> Bool {
         @has_side(@links[node][before][entry], node) and @has_side(node, @links[node][after][entry])
       }
     }
+}
+
+// Whether a face names every neighbor that it has in the region, so that none is walled off.
+spec fn sees_neighbors(grid: Grid, face: Face, face_numbers: Map<Cell, Size>) -> Bool {
+  opaque
+
+  every side in 0..grid.side_count {
+    if grid.neighbor(face.cell, side) is some(cell) and face_numbers.get(cell) is some(number) {
+      face.across[side] == number
+    } else {
+      face.across[side] is none
+    }
+  }
 }
 
 // Whether the first points are in reading order, with no repeats.
@@ -117,4 +131,19 @@ fn Mesh.face_has_side(self, face: Size, from: Size, to: Size) -> Bool {
   }
 
   false
+}
+
+// A cell of the region that touches a face is across exactly one of its sides.
+pub proof fn one_side_leads_to(mesh: Mesh, face: Int, other: Int) {
+  require mesh.is_sound(), 0 <= face < mesh.faces.size, 0 <= other < mesh.faces.size
+  require mesh.grid.touches(mesh.faces[face].cell, mesh.faces[other].cell)
+
+  spec way = mesh.grid.side_toward(mesh.faces[face].cell, mesh.faces[other].cell)
+  claim 0 <= way < mesh.grid.side_count
+  claim every side in 0..mesh.grid.side_count {
+    (mesh.faces[face].across[side] == other) == (side == way)
+  }
+
+  prove sees_neighbors(mesh.grid, mesh.faces[face], mesh.face_numbers)
+  mesh.grid.one_neighbor_is(mesh.faces[face].cell, mesh.faces[other].cell)
 }
