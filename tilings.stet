@@ -14,6 +14,7 @@ import ./src/heights
 import ./src/laying
 import ./src/mesh { Mesh }
 import ./src/mixing
+import ./src/peeling
 import ./src/route
 
 pub type Grid = grid.Grid
@@ -60,6 +61,7 @@ DifferentRegions is Shown {
 // A set of cells that has no holes, and has at least one covering.
 pub type Region { mesh: Frozen<Mesh>, bounds: extremes.Extremes }
   claim @bounds.fit(@mesh)
+  claim peeling.is_possible(@mesh)
 
 // One way to cover a region. It shares the region's layout, so a copy only costs its heights.
 pub type Covering { mesh: Frozen<Mesh>, heights: List<Int> }
@@ -90,6 +92,7 @@ pub fn Region.new(grid: Grid, cells: [Cell]) -> Region fails Refusal {
     fail Refusal.no_covering(reason)
   }
 
+  if not peeling.confirm(mesh) { panic("the region has a hole that wasn't found") }
   Region { mesh: Frozen.of(mesh), bounds }
 }
 
