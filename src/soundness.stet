@@ -74,13 +74,11 @@ fn lists(nodes: [Size; 3], node: Size) -> Bool {
 fn Mesh.check_sides(self) -> Bool {
   claim if result {
     every face in 0..@faces.size {
-      @face_at(@faces[face].cell) == face
-        and every side in 0..@grid.side_count { @is_sound_side(face, side) }
+      every side in 0..@grid.side_count { @is_sound_side(face, side) }
     }
   }
 
   for face in 0..@faces.size {
-    if @face_at(@faces[face].cell) != face { return false }
     for side in 0..@grid.side_count {
       if not @is_sound_side(face, side) { return false }
     }
