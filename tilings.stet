@@ -16,6 +16,7 @@ import ./src/mesh { Mesh }
 import ./src/mixing
 import ./src/peeling
 import ./src/route
+import ./src/thurston
 
 pub type Grid = grid.Grid
 pub type Coordinate = grid.Coordinate
@@ -104,6 +105,28 @@ pub fn Region.cells(self) -> List<Cell> { @mesh.cells() }
 // Whether a covering is one of this region's.
 pub spec fn Region.owns(self, covering: Covering) -> Bool {
   identical(covering.mesh, @mesh) and @bounds.admit(@mesh, covering.heights)
+}
+
+// Whether a covering has exactly these tiles, whichever cell of each they call dark.
+pub spec fn Covering.is_made_of(self, tiles: [Tile]) -> Bool {
+  thurston.describe(@mesh, @heights, tiles)
+}
+
+// A claim about every Covering that a region owns is about every way of laying tiles on it.
+pub proof fn Region.owns_every_laying(self, tiles: [Tile]) {
+  require @grid().is_covering(@cells(), tiles)
+  claim any covering: Covering { @owns(covering) and covering.is_made_of(tiles) }
+
+  thurston.tiles_have_heights(@mesh, @bounds, tiles)
+  prove every surface: List<Int> {
+    if @bounds.admit(@mesh, surface) and thurston.follow(@mesh, surface, tiles) {
+      any covering: Covering { @owns(covering) and covering.is_made_of(tiles) }
+    }
+  } by {
+    thurston.heights_describe(@mesh, surface, tiles)
+    laid = Covering { mesh: @mesh, heights: surface }
+    prove @owns(laid) and laid.is_made_of(tiles)
+  }
 }
 
 // Whether this covering is nowhere higher than another.

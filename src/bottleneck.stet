@@ -1,6 +1,6 @@
 // The reason why a region can't be covered, in a form that anyone can check by counting.
 
-import ./grid { Cell, Grid, Tile }
+import ./grid { Cell, Grid, Tile, mate }
 import ./mesh { Mesh }
 
 // Some cells of one color, and a shorter list that has all of their neighbors in the region. Each
@@ -95,10 +95,4 @@ proof fn no_room(grid: Grid, cells: [Cell], crowded: [Cell], neighbors: [Cell], 
   claim not grid.is_covering(cells, tiles)
 
   if grid.is_covering(cells, tiles) { pigeonhole(crowded, cell => mate(tiles, cell), neighbors) }
-}
-
-// The other cell of the first tile that covers a cell.
-spec fn mate(tiles: [Tile], cell: Cell) -> Cell {
-  tile = tiles.first_where(tile => tile.dark == cell or tile.light == cell) else return cell
-  if tile.dark == cell { tile.light } else { tile.dark }
 }

@@ -20,11 +20,19 @@ pub spec fn Extremes.admit(self, mesh: Mesh, surface: [Int]) -> Bool {
 
 // Whether both are coverings, and every covering lies between them.
 pub spec fn Extremes.fit(self, mesh: Mesh) -> Bool {
-  @admit(mesh, @lowest) and @admit(mesh, @highest) and every surface: List<Int> {
+  @are_stuck(mesh) and every surface: List<Int> {
     if @admit(mesh, surface) {
       heights.is_below(@lowest, surface) and heights.is_below(surface, @highest)
     }
   }
+}
+
+// Whether both are coverings, and neither can flip any further from the other.
+pub spec fn Extremes.are_stuck(self, mesh: Mesh) -> Bool {
+  @admit(mesh, @lowest)
+    and @admit(mesh, @highest)
+    and is_stuck(mesh, @lowest, :down)
+    and is_stuck(mesh, @highest, :up)
 }
 
 // Fails if there is no covering.
@@ -63,10 +71,7 @@ fn Extremes.check(self, mesh: Mesh) -> Bool {
       heights.is_below(@lowest, surface) and heights.is_below(surface, @highest)
     }
   } by {
-    prove every node in 0..surface.size { @lowest[node] <= surface[node] <= @highest[node] } by {
-      none_is_lower(mesh, @lowest, surface, node)
-      none_is_higher(mesh, @highest, surface, node)
-    }
+    lies_between(mesh, self, surface)
   }
 
   true

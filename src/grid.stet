@@ -56,6 +56,23 @@ pub spec fn Grid.is_covering(self, cells: [Cell], tiles: [Tile]) -> Bool {
     }
 }
 
+// Whether one of the tiles is on these two cells, whichever of them it calls dark.
+pub spec fn joins(tiles: [Tile], a: Cell, b: Cell) -> Bool {
+  tiles.has(Tile { dark: a, light: b }) or tiles.has(Tile { dark: b, light: a })
+}
+
+// The other cell of the first tile that covers a cell.
+pub spec fn mate(tiles: [Tile], cell: Cell) -> Cell {
+  tile = tiles.first_where(tile => tile.dark == cell or tile.light == cell) else return cell
+  if tile.dark == cell { tile.light } else { tile.dark }
+}
+
+pub proof fn has_one_mate(grid: Grid, cells: [Cell], tiles: [Tile], cell: Cell) {
+  require grid.is_covering(cells, tiles), cells.has(cell)
+  claim cells.has(mate(tiles, cell)) and grid.touches(cell, mate(tiles, cell))
+  claim every other: Cell { joins(tiles, cell, other) == (other == mate(tiles, cell)) }
+}
+
 // Returns a cell's corners, clockwise if it's dark and counterclockwise if it's light. So two
 // neighbors go along their shared side in the same direction.
 pub fn Grid.corners(self, cell: Cell) -> List<Point> {

@@ -2,7 +2,21 @@ part of extremes
 
 spec fn is_stuck(mesh: Mesh, surface: [Int], direction: Direction) -> Bool {
   heights.fit(mesh, surface)
-    and every node in 0..mesh.links.size { not heights.can_flip(mesh, surface, node, direction) }
+    and every node in 0..mesh.links.size { not heights.may_flip(mesh, surface, node, direction) }
+}
+
+// This also covers heights that a proof has worked out, and so shows that they fit in an Int.
+pub proof fn lies_between(mesh: Mesh, bounds: Extremes, surface: [Int]) {
+  require bounds.are_stuck(mesh), bounds.admit(mesh, surface)
+  claim heights.is_below(bounds.lowest, surface) and heights.is_below(surface, bounds.highest)
+  claim every height in surface { Int.min_value() <= height <= Int.max_value() }
+
+  prove every node in 0..surface.size {
+    bounds.lowest[node] <= surface[node] <= bounds.highest[node]
+  } by {
+    none_is_lower(mesh, bounds.lowest, surface, node)
+    none_is_higher(mesh, bounds.highest, surface, node)
+  }
 }
 
 // A node that can't flip up has a side that rises to it from a lower node. No covering is higher at
