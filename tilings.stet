@@ -214,9 +214,15 @@ pub spec fn Region.all_lead_to(self, end: Covering, seed: u64, sweeps: Size) -> 
 
 // Returns the covering that's made of these tiles. They and their cells may come in any order.
 pub fn Region.covering(self, tiles: [Tile]) -> Covering fails BadTiles {
-  claim if succeeds { @owns(result) }
+  claim succeeds == @grid().is_covering(@cells(), tiles)
+  claim if succeeds { @owns(result) and result.is_made_of(tiles) }
 
-  Covering { mesh: @mesh, heights: laying.heights_of(@mesh, tiles, @bounds.lowest) }
+  // So a region has just one Covering for each way of laying tiles.
+  claim every other: Covering {
+    if succeeds and @owns(other) and other.is_made_of(tiles) { other == result }
+  }
+
+  Covering { mesh: @mesh, heights: laying.heights_of(@mesh, @bounds, tiles) }
 }
 
 pub fn Covering.grid(self) -> Grid { @mesh.grid }
@@ -241,6 +247,10 @@ pub fn Covering.tiles(self) -> List<Tile> {
 
 // Returns the tile that covers a cell, or none if the cell is outside the region.
 pub fn Covering.tile_at(self, cell: Cell) -> Tile? {
+  claim (result is not none) == @cells().has(cell)
+  claim if result is some(tile) { @has(tile) and (tile.dark == cell or tile.light == cell) }
+
+  proof heights.every_face_has_a_mate(@mesh, @heights)
   heights.tile_on(@mesh, @heights, try @mesh.face_at(cell))
 }
 

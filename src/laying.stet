@@ -1,8 +1,13 @@
 // Works out the heights of a covering that's given as a list of tiles.
 
+part proofs/laying
+
+import ./extremes { Extremes }
 import ./grid { Cell, Tile }
 import ./heights
-import ./mesh { Mesh }
+import ./mesh { Mesh, after, cells_are_faces }
+import ./peeling
+import ./thurston
 
 pub type BadTiles = not_neighbors(Tile) | outside(Cell) | covered_twice(Cell) | uncovered(Cell)
 
@@ -17,37 +22,111 @@ BadTiles is Shown {
   }
 }
 
-// The border's heights are taken from another covering of the same mesh.
-pub fn heights_of(mesh: Mesh, tiles: [Tile], other: [Int]) -> List<Int> fails BadTiles {
-  claim if succeeds and mesh.is_sound() { heights.fit(mesh, result) }
-  claim if succeeds { heights.share_border(mesh, result, other) }
+pub fn heights_of(mesh: Mesh, bounds: Extremes, tiles: [Tile]) -> List<Int> fails BadTiles {
+  proved require bounds.fit(mesh), peeling.is_possible(mesh)
+  claim succeeds == mesh.grid.is_covering(mesh.cells(), tiles)
+  claim if succeeds {
+    bounds.admit(mesh, result) and thurston.describe(mesh, result, tiles)
+  }
+
+  claim every surface: List<Int> {
+    if succeeds and bounds.admit(mesh, surface) and thurston.describe(mesh, surface, tiles) {
+      surface == result
+    }
+  }
 
   partners = find_partners(mesh, tiles)
+  found = spread(mesh, tiles, partners, bounds.lowest)
+  proof thurston.tiles_have_heights(mesh, bounds, tiles)
+  prove bounds.admit(mesh, found) and thurston.follow(mesh, found, tiles)
+  proof thurston.heights_describe(mesh, found, tiles)
+  prove every surface: List<Int> {
+    if bounds.admit(mesh, surface) and thurston.describe(mesh, surface, tiles) { surface == found }
+  } by {
+    thurston.heights_follow(mesh, surface, tiles)
+  }
+
+  found
+}
+
+// Works inward from the border, whose heights are taken from another covering of the same mesh.
+fn spread(mesh: Mesh, tiles: [Tile], partners: [Size], other: [Int]) -> List<Int> {
+  proved require heights.fit(mesh, other), mesh.grid.is_covering(mesh.cells(), tiles)
+  proved require are_partners(mesh, tiles, partners)
+  claim every surface: List<Int> {
+    if is_answer(mesh, tiles, other, surface) { surface == result }
+  }
+
   var found = copy other, is_known = List.filled_by(other.size, node => not mesh.is_inner(node))
   for number, face in mesh.faces {
+    invariant is_right_so_far(mesh, tiles, other, found, is_known)
+    invariant every done in 0..number { knows_corners(mesh, is_known, done) }
+
     // A face's left side is on the border, or belongs to the face before it.
     known = face.corners[..mesh.grid.side_count].find_where(node => is_known[node])
-    var side = known else panic("a face's left side is already done")
-    for _ in 1..mesh.grid.side_count {
+    first = known else panic("a face's left side is already done")
+    proof partner_is_across(mesh, tiles, partners, number)
+    var side = first
+    for step in 1..mesh.grid.side_count {
+      invariant is_right_so_far(mesh, tiles, other, found, is_known)
+      invariant every done in 0..number { knows_corners(mesh, is_known, done) }
+      invariant side == (first + step - 1) % mesh.grid.side_count
+      invariant every corner in 0..mesh.grid.side_count {
+        if (corner - first).floor_mod(mesh.grid.side_count) < step {
+          is_known[face.corners[corner]]
+        }
+      }
+
       (from, to) = mesh.ends(number, side)
       rise = if face.across[side] == partners[number] { 1 - mesh.grid.side_count } else { 1 }
+      prove mesh.is_sound_side(number, side) and is_known[from]
+      prove every surface: List<Int> {
+        if is_answer(mesh, tiles, other, surface) { surface[to] == found[from] + rise }
+      } by {
+        prove thurston.follow_side(mesh, surface, tiles, number, side)
+      }
+
       if mesh.is_inner(to) { found[to] = found[from] + rise }
       is_known[to] = true
       side = mesh.grid.following(side)
     }
   }
 
-  if not heights.check_fit(mesh, found) { panic("tiles that cover a region have heights") }
+  prove every node in 0..found.size { is_known[node] } by {
+    if node < mesh.links.size { prove mesh.has_side(node, mesh.links[node][after][0]) }
+  }
+
   found
 }
 
 // Returns the other face of each face's tile.
 fn find_partners(mesh: Mesh, tiles: [Tile]) -> List<Size> fails BadTiles {
+  proved require mesh.is_sound()
+  claim succeeds == mesh.grid.is_covering(mesh.cells(), tiles)
+  claim if succeeds { are_partners(mesh, tiles, result) }
+
+  proof cells_are_faces(mesh)
   var partners = List<Size?>.filled(mesh.faces.size, none)
-  for tile in tiles {
+  for at, tile in tiles {
+    invariant every laid in tiles[..at] {
+      mesh.grid.touches(laid.dark, laid.light)
+        and mesh.cells().has(laid.dark)
+        and mesh.cells().has(laid.light)
+    }
+
+    invariant every face in 0..mesh.faces.size {
+      heights.times_covered(tiles[..at], mesh.faces[face].cell) == Int(partners[face] is not none)
+    }
+
+    invariant every face in 0..mesh.faces.size {
+      if partners[face] is some(other) { is_partner(mesh, tiles, face, other) }
+    }
+
     if not mesh.grid.touches(tile.dark, tile.light) { fail :not_neighbors(tile) }
     dark = mesh.face_at(tile.dark) else fail :outside(tile.dark)
     light = mesh.face_at(tile.light) else fail :outside(tile.light)
+    proof counts_again(tiles, at, tile.dark)
+    proof counts_again(tiles, at, tile.light)
     if replace(edit partners[dark], light) is not none { fail :covered_twice(tile.dark) }
     if replace(edit partners[light], dark) is not none { fail :covered_twice(tile.light) }
   }

@@ -145,3 +145,8 @@ pub proof fn one_side_leads_to(mesh: Mesh, face: Int, other: Int) {
   prove sees_neighbors(mesh.grid, mesh.faces[face], mesh.face_numbers)
   mesh.grid.one_neighbor_is(mesh.faces[face].cell, mesh.faces[other].cell)
 }
+
+pub proof fn cells_are_faces(mesh: Mesh) {
+  require mesh.is_sound()
+  claim every cell: Cell { mesh.cells().has(cell) == (mesh.face_at(cell) is not none) }
+}

@@ -165,6 +165,24 @@ pub proof fn heights_describe(mesh: Mesh, surface: [Int], tiles: [Tile]) {
   }
 }
 
+pub proof fn heights_follow(mesh: Mesh, surface: [Int], tiles: [Tile]) {
+  require heights.fit(mesh, surface), describe(mesh, surface, tiles)
+  require mesh.grid.is_covering(mesh.cells(), tiles)
+  claim follow(mesh, surface, tiles)
+
+  prove every face in 0..mesh.faces.size {
+    every side in 0..mesh.grid.side_count { follow_side(mesh, surface, tiles, face, side) }
+  } by {
+    heights.mates_agree(mesh, surface, face)
+    heights.one_side_is_crossed(mesh, surface, face)
+    one_side_is_laid_across(mesh, tiles, face)
+    tile = Tile(mesh.faces[face].cell, mesh.faces[heights.mate(mesh, surface, face)].cell)
+    prove heights.has_tile(mesh, surface, tile, mesh.faces.size)
+    prove is_laid_across(mesh, tiles, face, heights.first_crossed(mesh, surface, face))
+    prove heights.fit_side(mesh, surface, face, side)
+  }
+}
+
 pub spec fn has_heights(mesh: Mesh, bounds: Extremes, tiles: [Tile]) -> Bool {
   any surface: List<Int> { bounds.admit(mesh, surface) and follow(mesh, surface, tiles) }
 }

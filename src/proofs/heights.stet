@@ -45,7 +45,7 @@ pub proof fn one_side_is_crossed(mesh: Mesh, heights: [Int], face: Int) {
   }
 }
 
-spec fn is_paired(mesh: Mesh, heights: [Int], face: Int) -> Bool {
+pub spec fn is_paired(mesh: Mesh, heights: [Int], face: Int) -> Bool {
   other = mate(mesh, heights, face)
   0 <= other < mesh.faces.size
     and mate(mesh, heights, other) == face
@@ -54,7 +54,7 @@ spec fn is_paired(mesh: Mesh, heights: [Int], face: Int) -> Bool {
 }
 
 // The face across the crossed side sees the same side crossed.
-proof fn mates_agree(mesh: Mesh, heights: [Int], face: Int) {
+pub proof fn mates_agree(mesh: Mesh, heights: [Int], face: Int) {
   require fit(mesh, heights), 0 <= face < mesh.faces.size
   claim is_paired(mesh, heights, face)
 
@@ -64,7 +64,7 @@ proof fn mates_agree(mesh: Mesh, heights: [Int], face: Int) {
   one_side_is_crossed(mesh, heights, other)
 }
 
-proof fn every_face_has_a_mate(mesh: Mesh, heights: [Int]) {
+pub proof fn every_face_has_a_mate(mesh: Mesh, heights: [Int]) {
   require fit(mesh, heights)
   claim every face in 0..mesh.faces.size { is_paired(mesh, heights, face) } by {
     mates_agree(mesh, heights, face)
@@ -76,7 +76,7 @@ spec fn dark_face(mesh: Mesh, heights: [Int], face: Int) -> Int {
   if mesh.faces[face].cell.is_dark() { face } else { mate(mesh, heights, face) }
 }
 
-spec fn times_covered(tiles: [Tile], cell: Cell) -> Int {
+pub spec fn times_covered(tiles: [Tile], cell: Cell) -> Int {
   tiles.count(tile => tile.dark == cell or tile.light == cell)
 }
 
