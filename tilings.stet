@@ -154,12 +154,22 @@ pub fn Region.highest(self) -> Covering {
   Covering { mesh: @mesh, heights: @bounds.highest }
 }
 
+// Whether every way of laying tiles on the region has this one, which names its dark cell first.
+pub spec fn Region.always_has(self, tile: Tile) -> Bool { frozen.is_always_laid(@mesh, tile) }
+
 // Returns the tiles that all coverings share, in the reading order of their dark cells.
 pub fn Region.frozen_tiles(self) -> List<Tile> {
   claim every covering: Covering {
     if @owns(covering) {
       every tile in result { covering.has(tile) }
     }
+  }
+
+  claim every tile: Tile { result.has(tile) == @always_has(tile) }
+  claim result.all_distinct(tile => tile)
+
+  prove every tile: Tile { frozen.is_shared(@mesh, @bounds, tile) == @always_has(tile) } by {
+    frozen.shared_is_always_laid(@mesh, @bounds, tile)
   }
 
   frozen.tiles(@mesh, @bounds)

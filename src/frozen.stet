@@ -4,23 +4,32 @@
 // turned on the way between them and then turned back. A tile is frozen exactly when neither end of
 // the side that it crosses can ever flip.
 
+part proofs/frozen
+
 import ./extremes { Extremes }
 import ./grid { Tile }
 import ./heights
-import ./mesh { Mesh }
+import ./mesh { Mesh, one_side_leads_to }
+import ./peeling
+import ./thurston
 
 fn is_frozen(mesh: Mesh, bounds: Extremes, face: Int) -> Bool {
   proved require bounds.fit(mesh), 0 <= face < mesh.faces.size
-  claim every surface: List<Int> {
-    if result and bounds.admit(mesh, surface) {
-      heights.mate(mesh, surface, face) == heights.mate(mesh, bounds.lowest, face)
-    }
-  }
+  claim result == keeps_its_mate(mesh, bounds, face)
 
+  proof frozen_unless_an_end_moves(mesh, bounds, face)
   (from, to) = mesh.ends(face, heights.crossed_side(mesh, bounds.lowest, face))
   bounds.lowest[from] == bounds.highest[from] and bounds.lowest[to] == bounds.highest[to]
 }
 
+// Whether every way of laying tiles has this one.
+pub spec fn is_always_laid(mesh: Mesh, tile: Tile) -> Bool {
+  tile.dark.is_dark() and every laid: List<Tile> {
+    if mesh.grid.is_covering(mesh.cells(), laid) { grid.joins(laid, tile.dark, tile.light) }
+  }
+}
+
+// Whether every height map has this tile.
 pub spec fn is_shared(mesh: Mesh, bounds: Extremes, tile: Tile) -> Bool {
   every surface: List<Int> {
     if bounds.admit(mesh, surface) { heights.has_tile(mesh, surface, tile, mesh.faces.size) }
@@ -29,12 +38,19 @@ pub spec fn is_shared(mesh: Mesh, bounds: Extremes, tile: Tile) -> Bool {
 
 pub fn tiles(mesh: Mesh, bounds: Extremes) -> List<Tile> {
   proved require bounds.fit(mesh)
-  claim every tile in result { is_shared(mesh, bounds, tile) }
+  claim every tile: Tile { result.has(tile) == is_shared(mesh, bounds, tile) }
+  claim result.all_distinct(tile => tile)
 
   var found = List<Tile>()
   for number, face in mesh.faces {
-    invariant every tile in found { is_shared(mesh, bounds, tile) }
+    invariant every tile: Tile {
+      found.has(tile)
+        == (is_shared(mesh, bounds, tile) and heights.has_tile(mesh, bounds.lowest, tile, number))
+    }
 
+    invariant found.all_distinct(tile => tile)
+
+    proof shared_if_it_keeps_its_mate(mesh, bounds, number)
     if face.cell.is_dark() and is_frozen(mesh, bounds, number) {
       found.push(heights.tile_on(mesh, bounds.lowest, number))
     }

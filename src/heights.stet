@@ -111,7 +111,7 @@ pub inline fn try_flip(mesh: Mesh, edit heights: [Int], node: Int, direction: Di
 // Whether a tile lies across a side.
 pub spec fn is_crossed(mesh: Mesh, heights: [Int], face: Int, side: Int) -> Bool {
   (from, to) = mesh.ends(face, side)
-  heights[to] < heights[from]
+  heights.get(from) is some(start) and heights.get(to) is some(end) and end < start
 }
 
 // Returns the side of a face that its tile lies across.
@@ -165,20 +165,12 @@ pub fn tiles(mesh: Mesh, heights: [Int]) -> List<Tile> {
 
   var found = List<Tile>()
   for number, face in mesh.faces {
-    invariant every tile: Tile { found.has(tile) == has_tile(mesh, heights, tile, number) }
-    invariant every other in 0..mesh.faces.size {
-      times_covered(found, mesh.faces[other].cell) == Int(dark_face(mesh, heights, other) < number)
-    }
+    invariant found == listed(mesh, heights, number)
 
-    if face.cell.is_dark() {
-      tile = tile_on(mesh, heights, number)
-      proof tile_is_placed(mesh, heights, number, tile)
-      found.push(tile)
-    }
-
-    proof every_face_has_a_mate(mesh, heights)
+    proof mates_agree(mesh, heights, number)
+    if face.cell.is_dark() { found.push(tile_on(mesh, heights, number)) }
   }
 
-  proof every_face_has_a_mate(mesh, heights)
+  proof listed_is_a_covering(mesh, heights)
   found
 }

@@ -102,6 +102,52 @@ proof fn tile_is_placed(mesh: Mesh, heights: [Int], face: Int, tile: Tile) {
   mates_agree(mesh, heights, face)
 }
 
+// The tiles whose dark cells are among the first count faces.
+pub spec fn listed(mesh: Mesh, heights: [Int], count: Int) -> [Tile] {
+  claim result.size <= max(count, 0)
+
+  face = mesh.faces.get(count - 1) else return []
+  earlier = listed(mesh, heights, count - 1)
+  if not face.cell.is_dark() { return earlier }
+  other = mesh.faces.get(mate(mesh, heights, count - 1)) else return earlier
+  earlier + [Tile { dark: face.cell, light: other.cell }]
+}
+
+proof fn listed_so_far(mesh: Mesh, heights: [Int], count: Int) {
+  require fit(mesh, heights), 0 <= count <= mesh.faces.size
+
+  spec found = listed(mesh, heights, count)
+  claim every tile in found { is_inside(mesh, tile) }
+  claim every tile: Tile { found.has(tile) == has_tile(mesh, heights, tile, count) }
+  claim every other in 0..mesh.faces.size {
+    times_covered(found, mesh.faces[other].cell) == Int(dark_face(mesh, heights, other) < count)
+  }
+
+  every_face_has_a_mate(mesh, heights)
+  if count > 0 {
+    face = count - 1
+    listed_so_far(mesh, heights, face)
+    if mesh.faces[face].cell.is_dark() {
+      tile = Tile { dark: mesh.faces[face].cell, light: mesh.faces[mate(mesh, heights, face)].cell }
+      tile_is_placed(mesh, heights, face, tile)
+      prove found == listed(mesh, heights, face) + [tile]
+    }
+  }
+}
+
+pub proof fn listed_is_a_covering(mesh: Mesh, heights: [Int]) {
+  require fit(mesh, heights)
+
+  spec found = listed(mesh, heights, mesh.faces.size)
+  claim mesh.grid.is_covering(mesh.cells(), found)
+  claim every tile: Tile {
+    found.has(tile) == has_tile(mesh, heights, tile, mesh.faces.size)
+  }
+
+  listed_so_far(mesh, heights, mesh.faces.size)
+  every_face_has_a_mate(mesh, heights)
+}
+
 pub spec fn is_step(mesh: Mesh, heights: [Int], from: Int, to: Int) -> Bool {
   0 <= from < heights.size
     and 0 <= to < heights.size
