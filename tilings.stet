@@ -165,18 +165,23 @@ pub fn Region.frozen_tiles(self) -> List<Tile> {
     }
   }
 
-  claim every tile: Tile { result.has(tile) == @always_has(tile) }
-  claim result.all_distinct(tile => tile)
-
-  prove every tile: Tile { frozen.is_shared(@mesh, @bounds, tile) == @always_has(tile) } by {
+  claim every tile: Tile { result.has(tile) == @always_has(tile) } by {
     frozen.shared_is_always_laid(@mesh, @bounds, tile)
   }
+
+  claim result.all_distinct(tile => tile)
 
   frozen.tiles(@mesh, @bounds)
 }
 
 // Returns the same tiles, grouped into areas that are joined by their sides.
-pub fn Region.frozen_areas(self) -> List<List<Tile>> { frozen.areas(@mesh, @bounds) }
+pub fn Region.frozen_areas(self) -> List<List<Tile>> {
+  claim every tile: Tile { result.any(area => area.has(tile)) == @always_has(tile) } by {
+    frozen.shared_is_always_laid(@mesh, @bounds, tile)
+  }
+
+  frozen.areas(@mesh, @bounds)
+}
 
 // Draws a covering by coupling from the past, starting at most max_sweeps ago. That takes less than
 // six times as long as a shuffle of max_sweeps. Without a limit, it goes on until the runs meet.

@@ -62,6 +62,9 @@ pub fn tiles(mesh: Mesh, bounds: Extremes) -> List<Tile> {
 // Groups the frozen tiles into areas that are joined by their sides.
 pub fn areas(mesh: Mesh, bounds: Extremes) -> List<List<Tile>> {
   proved require bounds.fit(mesh)
+  claim every tile: Tile {
+    result.any(area => area.has(tile)) == is_shared(mesh, bounds, tile)
+  }
 
   is_fixed = List.filled_by(mesh.faces.size, face => is_frozen(mesh, bounds, face))
   pieces = mesh.pieces((face, side) => {
@@ -69,7 +72,19 @@ pub fn areas(mesh: Mesh, bounds: Extremes) -> List<List<Tile>> {
   })
 
   var by_piece = Map<Size, List<Tile>>()
-  for tile in tiles(mesh, bounds) {
+  shared = tiles(mesh, bounds)
+  for at, tile in shared {
+    invariant every _, area in by_piece {
+      every each in area { shared.has(each) }
+    }
+
+    invariant every done in shared[..at] {
+      mesh.face_at(done.dark) is some(its_face)
+        and pieces.get(its_face) is some(piece)
+        and by_piece.get(piece) is some(area)
+        and area.has(done)
+    }
+
     face = mesh.face_at(tile.dark) else panic("a tile is inside its region")
     by_piece.get_or_insert(pieces[face], []).push(tile)
   }
