@@ -1,0 +1,41 @@
+// Regions that are grown a tile at a time. They're too large for the model to list their coverings,
+// but one is known, and their borders wind and pinch far more than a box's.
+import random
+import tilings { Cell, Grid, Region, Tile }
+import ./model
+
+fn check_accepted(region: Region, tiles: [Tile]) {
+  covering = region.covering(tiles)
+  expect Set.of(covering.tiles()) == Set.of(tiles)
+  expect region.frozen_tiles().all(tile => tiles.has(tile))
+
+  (low, high) = (region.lowest().height_map(), region.highest().height_map())
+  for i, corner in covering.height_map() { expect low[i].height <= corner.height <= high[i].height }
+
+  var walker = region.highest()
+  for flip in walker.flips_to(covering) { walker.flip(flip) }
+  expect walker == covering
+}
+
+test "a region that's made of tiles is refused only for a real hole" (grid: Grid, seed: u64) {
+  var rng = random.new(seed), tiles = List<Tile>(), cells = List<Cell>()
+  for _ in 0..150 {
+    // A step of two cells sometimes starts a new piece, or one that touches at a corner.
+    near = rng.choice(cells) else Cell { x: 0, y: 0 }
+    first = model.moved(near, rng.between(-2, 2), rng.between(-1, 1))
+    second = rng.choice(model.neighbors(grid, first)) else panic("every cell has neighbors")
+    if cells.has(first) or cells.has(second) { continue }
+
+    grown = cells + [first, second]
+    holes = model.enclosed(grid, grown)
+    region = Region(grid, grown) catch refusal {
+      expect refusal is :has_hole(cell) and holes.has(cell)
+      continue
+    }
+
+    expect holes.is_empty()
+    cells = grown
+    tiles.push(Tile(first, second))
+    check_accepted(region, tiles)
+  }
+}
