@@ -1,6 +1,6 @@
 import random
 import shapes
-import tilings { Covering, Grid, Region, Tile }
+import tilings { Covering, Flip, Grid, Region, Tile }
 import ./model
 
 // Pearson's statistic for the counts, against equal shares for this many outcomes.
@@ -20,13 +20,39 @@ test "every cell is covered once after every sweep" (grid: Grid, seed: u64) {
   }
 }
 
+// Shuffles a hexagon one flip at a time. Each inner point in turn reads the next random bit, and
+// each sweep starts on a new number.
+fn shuffled_by_hand(region: Region, seed: u64, sweeps: Size) -> Covering {
+  var covering = region.lowest(), rng = random.new(seed), bits: u64 = 0
+  inner = Set.of(covering.flips_to(region.highest()).map(flip => flip.at)).keys()
+  points = inner.sorted_by(point => (point.y, point.x))
+  for _ in 0..sweeps {
+    for i, at in points {
+      bits = if i % 64 == 0 { rng.next() } else { bits / 2 }
+      covering.flip(Flip { at, direction: if bits % 2 == 1 { :up } else { :down } }) catch _ {}
+    }
+  }
+
+  covering
+}
+
 test "the same random numbers give the same shuffle, however it's split up" (seed: u64) {
   region = Region(:triangles, shapes.hexagon(6, 6, 6))
   var whole = region.lowest(), split = region.lowest()
   var first = random.new(seed), second = random.new(seed)
   whole.shuffle(edit first, 30)
   for sweeps in [10, 0, 20] { split.shuffle(edit second, sweeps) }
-  expect whole == split and whole != region.lowest()
+  expect whole == split and whole == shuffled_by_hand(region, seed, 30)
+}
+
+// About three seeds in a million do this.
+test "a shuffle may wander off, and come back to where it started" {
+  region = Region(:triangles, shapes.hexagon(6, 6, 6))
+  var covering = region.lowest(), rng = random.new(5_272_973)
+  covering.shuffle(edit rng, 20)
+  expect covering.distance_to(region.lowest()) == 14
+  covering.shuffle(edit rng, 10)
+  expect covering == region.lowest()
 }
 
 test "a long shuffle visits all the coverings about equally" {
