@@ -124,7 +124,11 @@ pub proof fn Region.owns_every_laying(self, tiles: [Tile]) {
     }
   } by {
     thurston.heights_describe(@mesh, surface, tiles)
+
+    // This is the covering that the claim says exists.
     laid = Covering { mesh: @mesh, heights: surface }
+
+    // It has the region's border, and the caller's tiles.
     prove @owns(laid) and laid.is_made_of(tiles)
   }
 }
@@ -331,7 +335,6 @@ pub fn Covering.shuffle(edit self, edit rng: Rng, sweeps: Size) {
   claim identical(rng, mixing.after_sweeps(@mesh, old rng, sweeps))
 
   for done in 0..sweeps {
-    invariant @heights == mixing.shuffled(@mesh, old @heights, old rng, done)
     invariant identical(rng, mixing.after_sweeps(@mesh, old rng, done))
 
     mixing.sweep(@mesh, edit @heights, mixing.toss(@mesh, edit rng))

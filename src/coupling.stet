@@ -44,6 +44,7 @@ fn run(mesh: Mesh, start: [Int], seed: u64, sweeps: Size) -> List<Int> {
 
   var surface = copy start
   for age in reverse 0..sweeps {
+    // The sweeps that are left lead to the same place as all of them would.
     invariant outcome(mesh, surface, seed, age) == outcome(mesh, start, seed, sweeps)
 
     mixing.sweep(mesh, edit surface, coins_at(mesh, seed, age))

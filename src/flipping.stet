@@ -65,7 +65,6 @@ pub fn try_flip(mesh: Mesh, edit surface: [Int], flip: Flip) -> Bool {
   claim surface == if result { flipped(mesh, old surface, flip) } else { old surface }
 
   node = mesh.inner_node_at(flip.at) else return false
-  proof node_is_found(mesh, node)
   proof heights.may_flip_if_it_fits(mesh, surface, node, flip.direction)
   heights.try_flip(mesh, edit surface, node, flip.direction)
 }

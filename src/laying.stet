@@ -5,7 +5,7 @@ part proofs/laying
 import ./extremes { Extremes }
 import ./grid { Cell, Tile }
 import ./heights
-import ./mesh { Mesh, after, cells_are_faces }
+import ./mesh { Mesh, cells_are_faces }
 import ./peeling
 import ./thurston
 
@@ -38,7 +38,6 @@ pub fn heights_of(mesh: Mesh, bounds: Extremes, tiles: [Tile]) -> List<Int> fail
   partners = find_partners(mesh, tiles)
   found = spread(mesh, tiles, partners, bounds.lowest)
   proof thurston.tiles_have_heights(mesh, bounds, tiles)
-  prove bounds.admit(mesh, found) and thurston.follow(mesh, found, tiles)
   proof thurston.heights_describe(mesh, found, tiles)
   prove every surface: List<Int> {
     if bounds.admit(mesh, surface) and thurston.describe(mesh, surface, tiles) { surface == found }
@@ -92,10 +91,8 @@ fn spread(mesh: Mesh, tiles: [Tile], partners: [Size], other: [Int]) -> List<Int
     }
   }
 
-  prove every node in 0..found.size { is_known[node] } by {
-    if node < mesh.links.size { prove mesh.has_side(node, mesh.links[node][after][0]) }
-  }
-
+  // Each inner node is on a side, and so is a corner of some face.
+  prove every node in 0..found.size { is_known[node] }
   found
 }
 

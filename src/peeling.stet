@@ -61,8 +61,6 @@ fn Peeling.check(self, mesh: Mesh) -> Bool {
 
   if @stems.size != mesh.links.size or @turns.size != mesh.faces.size { return false }
   for node, stem in @stems {
-    invariant every done in 0..node { @has_stem(mesh, done) }
-
     if stem.face >= mesh.faces.size or stem.side >= mesh.grid.side_count { return false }
     (from, to) = mesh.ends(stem.face, stem.side)
     if to != node or (mesh.is_inner(from) and from >= node) { return false }

@@ -78,7 +78,4 @@ proof fn one_more_flip(
 
   flipping.node_is_found(mesh, node)
   heights.flip_keeps_fit(mesh, end, node, direction)
-  prove every turn in 0..=flips.size {
-    played(mesh, start, longer, turn) == played(mesh, start, flips, turn)
-  }
 }

@@ -92,8 +92,6 @@ fn Mesh.check_order(self) -> Bool {
 
   if @links.size > @points.size { return false }
   for node in 1..@links.size {
-    invariant is_in_reading_order(@points, min(node, @links.size))
-
     (earlier, later) = (@points[node - 1], @points[node])
     if (earlier.y, earlier.x) >= (later.y, later.x) { return false }
   }
@@ -142,7 +140,6 @@ pub proof fn one_side_leads_to(mesh: Mesh, face: Int, other: Int) {
     (mesh.faces[face].across[side] == other) == (side == way)
   }
 
-  prove sees_neighbors(mesh.grid, mesh.faces[face], mesh.face_numbers)
   mesh.grid.one_neighbor_is(mesh.faces[face].cell, mesh.faces[other].cell)
 }
 

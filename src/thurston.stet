@@ -50,14 +50,10 @@ pub proof fn one_side_is_laid_across(mesh: Mesh, tiles: [Tile], face: Int) {
   }
 
   cell = mesh.faces[face].cell
-  prove mesh.cells()[face] == cell
   grid.has_one_mate(mesh.grid, mesh.cells(), tiles, cell)
   other = mesh.face_at(grid.mate(tiles, cell)) else -1
   prove 0 <= other < mesh.faces.size and mesh.faces[other].cell == grid.mate(tiles, cell)
   one_side_leads_to(mesh, face, other)
-  prove every side in 0..mesh.grid.side_count {
-    is_laid_across(mesh, tiles, face, side) == (mesh.faces[face].across[side] == other)
-  }
 }
 
 // A node's height, from following its stem back to the border, whose heights are base's.
@@ -105,8 +101,6 @@ proof fn face_agrees(mesh: Mesh, plan: Peeling, base: [Int], tiles: [Tile], face
       if plan.turns[other] < plan.turns[face] {
         face_agrees(mesh, plan, base, tiles, other)
         prove agrees(mesh, plan, base, tiles, other, back)
-      } else {
-        prove plan.has_stem(mesh, mesh.ends(face, side).1)
       }
     }
   }
@@ -141,26 +135,12 @@ pub proof fn heights_describe(mesh: Mesh, surface: [Int], tiles: [Tile]) {
   require mesh.is_sound(), mesh.grid.is_covering(mesh.cells(), tiles), follow(mesh, surface, tiles)
   claim heights.fit(mesh, surface) and describe(mesh, surface, tiles)
 
-  prove every face in 0..mesh.faces.size {
-    every side in 0..mesh.grid.side_count { heights.fit_side(mesh, surface, face, side) }
-  } by {
-    prove follow_side(mesh, surface, tiles, face, side)
-  }
-
   prove every tile: Tile {
     heights.has_tile(mesh, surface, tile, mesh.faces.size)
       == (tile.dark.is_dark() and grid.joins(tiles, tile.dark, tile.light))
   } by {
     if mesh.face_at(tile.dark) is some(face) {
-      prove mesh.cells()[face] == tile.dark
       grid.has_one_mate(mesh.grid, mesh.cells(), tiles, tile.dark)
-      one_side_is_laid_across(mesh, tiles, face)
-      heights.one_side_is_crossed(mesh, surface, face)
-      side = laid_side(mesh, tiles, face)
-      prove follow_side(mesh, surface, tiles, face, side)
-      prove heights.first_crossed(mesh, surface, face) == side
-    } else {
-      prove not mesh.cells().has(tile.dark)
     }
   }
 }
@@ -176,10 +156,7 @@ pub proof fn heights_follow(mesh: Mesh, surface: [Int], tiles: [Tile]) {
     heights.mates_agree(mesh, surface, face)
     heights.one_side_is_crossed(mesh, surface, face)
     one_side_is_laid_across(mesh, tiles, face)
-    tile = Tile(mesh.faces[face].cell, mesh.faces[heights.mate(mesh, surface, face)].cell)
-    prove heights.has_tile(mesh, surface, tile, mesh.faces.size)
     prove is_laid_across(mesh, tiles, face, heights.first_crossed(mesh, surface, face))
-    prove heights.fit_side(mesh, surface, face, side)
   }
 }
 
@@ -196,8 +173,8 @@ pub proof fn tiles_have_heights(mesh: Mesh, bounds: Extremes, tiles: [Tile]) {
   } by {
     surface = along_stems(mesh, plan, bounds.lowest, tiles)
     stems_give_heights(mesh, plan, bounds.lowest, tiles)
-    heights_describe(mesh, surface, tiles)
+
+    // A proof's numbers have no limit, so these still have to be shown to fit in a List<Int>.
     extremes.lies_between(mesh, bounds, surface)
-    prove bounds.admit(mesh, surface) and follow(mesh, surface, tiles)
   }
 }

@@ -23,15 +23,6 @@ spec fn raised_at(mesh: Mesh, bounds: Extremes, level: Int, node: Int) -> Int {
 proof fn raised_is_a_covering(mesh: Mesh, bounds: Extremes, level: Int) {
   require bounds.fit(mesh)
   claim bounds.admit(mesh, raised(mesh, bounds, level))
-
-  surface = raised(mesh, bounds, level)
-  prove every face in 0..mesh.faces.size {
-    every side in 0..mesh.grid.side_count { heights.fit_side(mesh, surface, face, side) }
-  } by {
-    prove mesh.is_sound_side(face, side)
-    prove heights.fit_side(mesh, bounds.lowest, face, side)
-    prove heights.fit_side(mesh, bounds.highest, face, side)
-  }
 }
 
 // If either end of a tile's side can move, then its lower end can. Raising that one and not the
@@ -46,7 +37,6 @@ proof fn frozen_unless_an_end_moves(mesh: Mesh, bounds: Extremes, face: Int) {
     == (bounds.lowest[from] == bounds.highest[from] and bounds.lowest[to] == bounds.highest[to])
 
   heights.one_side_is_crossed(mesh, bounds.lowest, face)
-  prove mesh.is_sound_side(face, side)
   prove heights.fit_side(mesh, bounds.lowest, face, side)
   prove heights.fit_side(mesh, bounds.highest, face, side)
   if bounds.lowest[from] == bounds.highest[from] and bounds.lowest[to] == bounds.highest[to] {
@@ -86,7 +76,6 @@ pub proof fn shared_is_always_laid(mesh: Mesh, bounds: Extremes, tile: Tile) {
   claim is_shared(mesh, bounds, tile) == is_always_laid(mesh, tile)
 
   if is_shared(mesh, bounds, tile) {
-    prove heights.has_tile(mesh, bounds.lowest, tile, mesh.faces.size)
     prove every laid: List<Tile> {
       if mesh.grid.is_covering(mesh.cells(), laid) { grid.joins(laid, tile.dark, tile.light) }
     } by {
@@ -97,7 +86,6 @@ pub proof fn shared_is_always_laid(mesh: Mesh, bounds: Extremes, tile: Tile) {
         }
       } by {
         thurston.heights_describe(mesh, surface, laid)
-        prove heights.has_tile(mesh, surface, tile, mesh.faces.size)
       }
     }
   }
@@ -107,7 +95,6 @@ pub proof fn shared_is_always_laid(mesh: Mesh, bounds: Extremes, tile: Tile) {
       if bounds.admit(mesh, surface) { heights.has_tile(mesh, surface, tile, mesh.faces.size) }
     } by {
       heights.listed_is_a_covering(mesh, surface)
-      prove grid.joins(heights.listed(mesh, surface, mesh.faces.size), tile.dark, tile.light)
     }
   }
 }

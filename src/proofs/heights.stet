@@ -145,7 +145,6 @@ pub proof fn listed_is_a_covering(mesh: Mesh, heights: [Int]) {
   }
 
   listed_so_far(mesh, heights, mesh.faces.size)
-  every_face_has_a_mate(mesh, heights)
 }
 
 pub spec fn is_step(mesh: Mesh, heights: [Int], from: Int, to: Int) -> Bool {

@@ -24,8 +24,6 @@ proof fn partner_is_across(mesh: Mesh, tiles: [Tile], partners: [Size], face: In
       == (mesh.faces[face].across[side] == partners[face])
   }
 
-  prove mesh.cells()[face] == mesh.faces[face].cell
-
   grid.has_one_mate(mesh.grid, mesh.cells(), tiles, mesh.faces[face].cell)
 }
 
