@@ -1,3 +1,4 @@
+import random
 import shapes
 import tilings {
   Cell, Corner, Covering, Direction, Flip, Grid, ImpossibleFlip, Point, Region, Tile,
@@ -85,6 +86,31 @@ test "a flip changes only its own point and the tiles around it" (
         corner
       }
     })
+
+    var undone = copy covering
+    undone.flip(flip.reversed())
+    expect undone == before
+  }
+}
+
+test "flips and heights are listed in reading order, and no flip twice" (grid: Grid, seed: u64) {
+  var covering = Region(grid, model.patch(grid, seed)).lowest(), rng = random.new(seed)
+  covering.shuffle(edit rng, 5)
+  flips = covering.flips().map(flip => (flip.at.y, flip.at.x))
+  expect flips.is_sorted() and Set.of(flips).size == flips.size
+
+  corners = covering.height_map()
+  expect corners.map(corner => (corner.point.y, corner.point.x)).is_sorted()
+  expect Set.of(corners)
+    == Set.of(covering.cells().flat_map(cell => covering.corners_of(cell) else []))
+}
+
+test "each piece's first corner has height 0" {
+  grid = each(Grid.all)
+  covering = Region(grid, shapes.drawn("##....##\n........\n...##...")).highest()
+  for tile in covering.tiles() {
+    corners = [tile.dark, tile.light].flat_map(cell => covering.corners_of(cell) else [])
+    expect corners.min_by(corner => (corner.point.y, corner.point.x))?.height == 0
   }
 }
 

@@ -11,7 +11,7 @@ test "the frozen tiles are those that every covering has" (grid: Grid, seed: u64
   all = model.coverings(grid, cells)
   common = all[0].keys().filter(tile => all.all(covering => covering.has(tile)))
   frozen = Region(grid, cells).frozen_tiles()
-  expect frozen.size == common.size and Set.of(frozen) == Set.of(common)
+  expect frozen == common.sorted_by(tile => (tile.dark.y, tile.dark.x))
 }
 
 test "a tile that's in the lowest and the highest covering needn't be frozen" {

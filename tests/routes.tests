@@ -62,4 +62,5 @@ test "two coverings have to be of the same cells on the same grid" {
   other = each(Region(:triangles, cells), Region(:squares, shapes.drawn(".##\n.##"))).lowest()
   expect start.flips_to(other) fails DifferentRegions {}
   expect start.distance_to(other) fails DifferentRegions {}
+  expect "{DifferentRegions {}}" == "the coverings are of different regions"
 }
