@@ -65,25 +65,28 @@ After an unmet sample, try the **same** seed with a higher limit. Keeping only t
 A region of a million cells is covered in about a second. Exact sampling grows with about the square of the area: an Aztec diamond of order 50 (5,100 cells) took 1 to 2 seconds, and one of order 100 took 15.
 
 ## What's proved
-These hold for every call that returns.
-- The `tiles()` of any covering cover each of the region's cells exactly once, and each tile is two neighbors inside it. That stays so after any flip or shuffle, and a flip that fails changes nothing.
-- Every covering's heights lie between the lowest's and the highest's.
+These hold for every call that returns. None says that a call won't panic, or that a sample's runs will ever meet. "Every covering" means every way of laying tiles on the region: it's proved that each has exactly one `Covering`, which is Thurston's theorem.
+- The `tiles()` of any covering cover each of the region's cells exactly once, and each tile is two neighbors inside it. That stays so after any flip or shuffle. `tile_at` returns the one on your cell.
+- `covering(tiles)` accepts your tiles exactly when they cover the region, and returns a covering of just those tiles. Which reason it gives for a refusal is only tested.
+- A flip succeeds exactly when `flips()` lists it, which is when it's at an inner point whose height can move that way and leave a covering. It moves that height and no other, and keeps every tile that doesn't touch the point. A flip that fails changes nothing.
+- Every covering's heights lie between the lowest's and the highest's. That's about the heights that are stored, and how `height_map` and `corners_of` list them is only tested.
+- `frozen_tiles()` has exactly the tiles that every covering has, each once. `frozen_areas()` has the same tiles, and how it groups them is only tested.
+- Each flip from `flips_to` succeeds in its turn, and the last leaves the covering that you asked for. That the search gets that far is checked on every call, and that it's shortest is only tested.
 - A sample is labeled uniform only if the seed's last sweeps lead from every covering to that one, the lowest and highest included. It's labeled unmet only if those two are still apart at your limit.
-- Each of the `frozen_tiles()` is in every covering.
+- A sweep tries a flip at every inner point, and each point reads a random bit of its own. A shuffle draws new numbers for each sweep. Each sweep of a sample has its own stream of the seed, which is the same in every run. That all this makes samples uniform is Propp and Wilson's theorem, which isn't proved here, and nor is anything about the generator's quality.
 
-"Every covering" there means every valid height map with the region's border. That each way of laying tiles has such a map is a theorem of Thurston's, and is only tested here.
+The claims are on the calls in tilings.stet, and proved.stet has two that take several calls.
 
 ## What's checked on every call
 A mistake in these would panic, and not give a wrong answer. The proofs above rely on the first two.
-- When a region is made, its layout and its lowest and highest heights are checked.
-- The heights that are worked out from your own tiles are checked to be a covering's.
+- When a region is made, its layout and its lowest and highest heights are checked, and it's checked in a second way to have no hole.
+- The search for a flip sequence is checked to have arrived.
 - Before a region is refused with `no_covering`, its bottleneck is checked against your cells. It's proved that one that passes rules out every covering.
-- A flip sequence is played as it's found, and checked to arrive.
 
 ## What's only tested
-The tests compare the package with a search that lists all the coverings of small regions, and run it on a few large ones.
-- `has_hole` is reported exactly for regions with holes, and the checks above never panic.
-- No frozen tile is missed, and the areas are grouped rightly.
-- Flips reach every covering. Flip sequences can be played back, and are shortest.
-- Samples come out equally often. That coupling from the past is uniform is Propp and Wilson's theorem.
-- `covering(tiles)` keeps your tiles, and `tile_at`, the listed heights and flips, the shapes, the outlines and which cells count as neighbors are right.
+The tests compare the package with a search that lists all the coverings of small regions, on every side of the origin. They also run it on winding regions, on a few very large ones, and at the ends of the coordinates.
+- `has_hole` is reported only for a real hole. So it's only tested that a region that can be covered, and has no hole, is never refused.
+- Nothing panics, including the checks above. So it's only tested that flips reach every covering.
+- Flip sequences are shortest, `distance_to` is their length, and two coverings count as being of the same region exactly when their grids and cells are the same.
+- Samples come out equally often on small regions. On larger ones, 150 separate rooms are independent of each other, and a diamond and a hexagon with over 160 inner points each have the means and variances that are known exactly.
+- The order of each list, `Flip.reversed`, the shapes and the outlines are right. So are a cell's color, corners and neighbors, which the claims take from the same functions as the code.
