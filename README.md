@@ -82,11 +82,11 @@ A mistake in these would panic, and not give a wrong answer. The proofs above re
 - When a region is made, its layout and its lowest and highest heights are checked, and it's checked in a second way to have no hole.
 - The search for a flip sequence is checked to have arrived.
 - Before a region is refused with `no_covering`, its bottleneck is checked against your cells. It's proved that one that passes rules out every covering.
+- Before a region is refused with `has_hole`, the cell that it names is checked to be missing, with a ring of your cells around it. It's proved that no region without such a cell gets that refusal.
 
 ## What's only tested
 The tests compare the package with a search that lists all the coverings of small regions, on every side of the origin. They also run it on winding regions, on a few very large ones, and at the ends of the coordinates.
-- `has_hole` is reported only for a real hole. So it's only tested that a region that can be covered, and has no hole, is never refused.
-- Nothing panics, including the checks above. So it's only tested that flips reach every covering.
+- Nothing panics, including the checks above. So it's only tested that every region that can be covered, and has no hole, is accepted, and that flips reach every covering.
 - Flip sequences are shortest, `distance_to` is their length, and two coverings count as being of the same region exactly when their grids and cells are the same.
 - Samples come out equally often on small regions. On larger ones, 150 separate rooms are independent of each other, and a diamond and a hexagon with over 160 inner points each have the means and variances that are known exactly.
 - The order of each list, `Flip.reversed`, the shapes and the outlines are right. So are a cell's color, corners and neighbors, which the claims take from the same functions as the code.

@@ -11,6 +11,7 @@ import ./src/flipping
 import ./src/frozen
 import ./src/grid
 import ./src/heights
+import ./src/holes
 import ./src/laying
 import ./src/mesh { Mesh }
 import ./src/mixing
@@ -86,8 +87,14 @@ pub fn Region.new(grid: Grid, cells: [Cell]) -> Region fails Refusal {
     every tiles: List<Tile> { not grid.is_covering(cells, tiles) }
   }
 
+  claim if fails :has_hole(gap) { holes.is_surrounded(grid, cells, gap) }
+
   mesh = Mesh(grid, cells)
-  border_heights = border.heights(mesh) catch hole { fail Refusal.has_hole(hole.cell) }
+  border_heights = border.heights(mesh) catch hole {
+    if not hole.is_real(grid, cells) { panic("the hole that was found isn't one") }
+    fail Refusal.has_hole(hole.cell)
+  }
+
   bounds = extremes.find(mesh, border_heights) catch reason {
     if not reason.is_real(grid, cells) { panic("the bottleneck that was found isn't one") }
     fail Refusal.no_covering(reason)

@@ -1,10 +1,7 @@
 // A region's border, whose heights are the same in every covering because no tile crosses it.
 
-import ./grid { Cell }
+import ./holes { Hole }
 import ./mesh { Mesh }
-
-// The cell is one that's missing from the region, and that the region surrounds.
-pub data Hole { cell: Cell }
 
 // One side of the border, going around with the region on the right.
 data Step { to: Size, rise: Int }
@@ -28,7 +25,7 @@ pub fn heights(mesh: Mesh) -> List<Int?> fails Hole {
     }
   }
 
-  if find_hole(mesh, known) is some(cell) { fail Hole { cell } }
+  if find_hole(mesh, known) is some(hole) { fail hole }
   known
 }
 
@@ -55,11 +52,11 @@ fn first_border_node(mesh: Mesh, face: Size) -> Size {
 }
 
 // Any border that's left after going around the outside of each piece is the border of a hole.
-fn find_hole(mesh: Mesh, known: [Int?]) -> Cell? {
-  for face in mesh.faces {
+fn find_hole(mesh: Mesh, known: [Int?]) -> Hole? {
+  for number, face in mesh.faces {
     for side in 0..mesh.grid.side_count {
       if face.across[side] is none and known[face.corners[side]] is none {
-        return mesh.grid.neighbor(face.cell, side) else panic("a hole has cells beyond it")
+        return holes.beyond(mesh, number, side)
       }
     }
   }

@@ -31,6 +31,30 @@ fn cover_a_long_staircase() {
   verify("a staircase is one frozen area", region.frozen_areas().map(area => area.size) == [steps])
 }
 
+fn cover_many_rooms() {
+  rooms = 100_000
+  region = Region(:squares, shapes.rectangle(3 * rooms, 2).filter(cell => cell.x % 3 != 2))
+  verify("each separate room has a flip", region.lowest().flips().size == rooms)
+}
+
+// Its hole has 10^10 cells.
+fn refuse_a_long_wall() {
+  length = 100_000
+  var cells = List<Cell>()
+  for along in 0..=length {
+    for edge in [0, length] {
+      cells.extend([Cell { x: along, y: edge }, Cell { x: edge, y: along }])
+    }
+  }
+
+  _ = Region(:squares, cells) catch :has_hole(cell) {
+    verify("a wall has a hole", cell == Cell { x: 1, y: 1 })
+    return
+  }
+
+  verify("the wall is refused", false)
+}
+
 // The first hall has a dark cell to spare, but its passage leaves from a light one.
 fn refuse_two_halls() {
   cells = shapes.rectangle(604, 301).filter(cell => not 301 <= cell.x <= 302 or cell.y == 1)
@@ -65,6 +89,8 @@ fn sample_a_diamond() {
 fn main() {
   cover_a_million_squares()
   cover_a_long_staircase()
+  cover_many_rooms()
+  refuse_a_long_wall()
   refuse_two_halls()
   fill_a_hexagon()
   sample_a_diamond()
