@@ -67,7 +67,7 @@ A region of a million cells is covered in about a second. Exact sampling grows w
 ## What's proved
 These hold for every call that returns. None says that a call won't panic, or that a sample's runs will ever meet. "Every covering" means every way of laying tiles on the region: it's proved that each has exactly one `Covering`, which is Thurston's theorem.
 - The `tiles()` of any covering cover each of the region's cells exactly once, and each tile is two neighbors inside it. That stays so after any flip or shuffle. `tile_at` returns the one on your cell.
-- `covering(tiles)` accepts your tiles exactly when they cover the region, and returns a covering of just those tiles. Which reason it gives for a refusal is only tested.
+- `covering(tiles)` accepts your tiles exactly when they cover the region, and returns a covering of just those tiles. If it refuses them, the tile or cell that it names has the fault that it says.
 - A flip succeeds exactly when `flips()` lists it, which is when it's at an inner point whose height can move that way and leave a covering. It moves that height and no other, and keeps every tile that doesn't touch the point. A flip that fails changes nothing.
 - Every covering's heights lie between the lowest's and the highest's. That's about the heights that are stored, and how `height_map` and `corners_of` list them is only tested.
 - `frozen_tiles()` has exactly the tiles that every covering has, each once. `frozen_areas()` has the same tiles, and how it groups them is only tested.
@@ -81,7 +81,7 @@ The claims are on the calls in tilings.stet, and proved.stet has two that take s
 A mistake in these would panic, and not give a wrong answer. The proofs above rely on the first two.
 - When a region is made, its layout and its lowest and highest heights are checked, and it's checked in a second way to have no hole.
 - The search for a flip sequence is checked to have arrived.
-- Before a region is refused with `no_covering`, its bottleneck is checked against your cells. It's proved that one that passes rules out every covering.
+- Before a region is refused with `no_covering`, its bottleneck is checked against your cells. It's proved that the one you're given has passed, and that this rules out every covering.
 - Before a region is refused with `has_hole`, the cell that it names is checked to be missing, with a ring of your cells around it. It's proved that no region without such a cell gets that refusal.
 
 ## What's only tested

@@ -87,6 +87,7 @@ pub fn Region.new(grid: Grid, cells: [Cell]) -> Region fails Refusal {
     every tiles: List<Tile> { not grid.is_covering(cells, tiles) }
   }
 
+  claim if fails :no_covering(reason) { reason.is_real(grid, cells) }
   claim if fails :has_hole(gap) { holes.is_surrounded(grid, cells, gap) }
 
   mesh = Mesh(grid, cells)
@@ -242,6 +243,7 @@ pub spec fn Region.all_lead_to(self, end: Covering, seed: u64, sweeps: Size) -> 
 pub fn Region.covering(self, tiles: [Tile]) -> Covering fails BadTiles {
   claim succeeds == @grid().is_covering(@cells(), tiles)
   claim if succeeds { @owns(result) and result.is_made_of(tiles) }
+  claim if fails BadTiles(reason) { reason.is_true_of(@grid(), @cells(), tiles) }
 
   // So a region has just one Covering for each way of laying tiles.
   claim every other: Covering {

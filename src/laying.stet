@@ -3,7 +3,7 @@
 part proofs/laying
 
 import ./extremes { Extremes }
-import ./grid { Cell, Tile }
+import ./grid { Cell, Grid, Tile }
 import ./heights
 import ./mesh { Mesh, cells_are_faces }
 import ./peeling
@@ -22,9 +22,20 @@ BadTiles is Shown {
   }
 }
 
+// Whether the tile or cell that's named really has that fault.
+pub spec fn BadTiles.is_true_of(self, grid: Grid, cells: [Cell], tiles: [Tile]) -> Bool {
+  match self {
+    :not_neighbors(tile) => tiles.has(tile) and not grid.touches(tile.dark, tile.light)
+    :outside(cell) => not cells.has(cell) and heights.times_covered(tiles, cell) >= 1
+    :covered_twice(cell) => cells.has(cell) and heights.times_covered(tiles, cell) >= 2
+    :uncovered(cell) => cells.has(cell) and heights.times_covered(tiles, cell) == 0
+  }
+}
+
 pub fn heights_of(mesh: Mesh, bounds: Extremes, tiles: [Tile]) -> List<Int> fails BadTiles {
   proved require bounds.fit(mesh), peeling.is_possible(mesh)
   claim succeeds == mesh.grid.is_covering(mesh.cells(), tiles)
+  claim if fails BadTiles(reason) { reason.is_true_of(mesh.grid, mesh.cells(), tiles) }
   claim if succeeds {
     bounds.admit(mesh, result) and thurston.describe(mesh, result, tiles)
   }
@@ -100,6 +111,7 @@ fn spread(mesh: Mesh, tiles: [Tile], partners: [Size], other: [Int]) -> List<Int
 fn find_partners(mesh: Mesh, tiles: [Tile]) -> List<Size> fails BadTiles {
   proved require mesh.is_sound()
   claim succeeds == mesh.grid.is_covering(mesh.cells(), tiles)
+  claim if fails BadTiles(reason) { reason.is_true_of(mesh.grid, mesh.cells(), tiles) }
   claim if succeeds { are_partners(mesh, tiles, result) }
 
   proof cells_are_faces(mesh)

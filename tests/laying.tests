@@ -19,6 +19,7 @@ test "tiles that aren't a covering are refused, with the reason" {
   expect region.covering([Tile(a, d), Tile(b, c)]) fails :not_neighbors(Tile(a, d))
   expect region.covering([Tile(a, a)]) fails :not_neighbors(Tile(a, a))
   expect region.covering([Tile(b, beyond)]) fails :outside(beyond)
+  expect region.covering([Tile { dark: b, light: beyond }]) fails :outside(beyond)
   expect region.covering([Tile(a, b), Tile(b, d)]) fails :covered_twice(b)
   expect region.covering([Tile(a, b), Tile(c, d), Tile(a, b)]) fails :covered_twice(a)
   expect region.covering([Tile(a, b)]) fails :uncovered(c)
