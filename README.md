@@ -72,7 +72,7 @@ These hold for every call that returns. None says that a call won't panic, or th
 - Every covering's heights lie between the lowest's and the highest's. That's about the heights that are stored, and how `height_map` and `corners_of` list them is only tested.
 - `frozen_tiles()` has exactly the tiles that every covering has, each once. `frozen_areas()` has the same tiles, and how it groups them is only tested.
 - Each flip from `flips_to` succeeds in its turn, and the last leaves the covering that you asked for. That the search gets that far is checked on every call, and that it's shortest is only tested.
-- A sample is labeled uniform only if the seed's last sweeps lead from every covering to that one, the lowest and highest included. It's labeled unmet only if those two are still apart at your limit.
+- A sample is labeled uniform only if the seed's last sweeps, no more of them than your limit, lead from every covering to that one, the lowest and highest included. It's labeled unmet only if those two are still apart at your limit, and then holds the lower run's covering.
 - A sweep tries a flip at every inner point, and each point reads a random bit of its own. A shuffle draws new numbers for each sweep. Each sweep of a sample has its own stream of the seed, which is the same in every run. That all this makes samples uniform is Propp and Wilson's theorem, which isn't proved here, and nor is anything about the generator's quality.
 
 The claims are on the calls in tilings.stet, and proved.stet has two that take several calls.

@@ -206,13 +206,15 @@ pub fn Region.sample(self, seed: u64, max_sweeps: Size? = none) -> Sample {
   }
 
   claim if result is :uniform(covering) {
-    any ago: Size { @all_lead_to(covering, seed, ago) }
+    any ago: Size {
+      ago <= (max_sweeps else ago) and @all_lead_to(covering, seed, ago)
+    }
   }
 
-  claim if result is :unmet(_) {
+  claim if result is :unmet(covering) {
     max_sweeps is some(limit)
-      and coupling.outcome(@mesh, @bounds.lowest, seed, limit)
-        != coupling.outcome(@mesh, @bounds.highest, seed, limit)
+      and covering.heights == coupling.outcome(@mesh, @bounds.lowest, seed, limit)
+      and covering.heights != coupling.outcome(@mesh, @bounds.highest, seed, limit)
   }
 
   coupling.Runs { low, high, sweeps } = coupling.couple(@mesh, @bounds, seed, max_sweeps)

@@ -33,6 +33,7 @@ test "a sample is labeled uniform exactly when every covering leads to it" (
     :uniform(covering) => expect ends.all(end => end == covering)
     :unmet(covering) => {
       expect ends.any(end => end != covering)
+      expect covering == replayed(region.lowest(), seed, sweeps)
       expect model.covers(grid, region.cells(), covering.tiles())
     }
   }
