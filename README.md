@@ -71,7 +71,7 @@ These hold for every call that returns. None says that a call won't panic, or th
 - A flip succeeds exactly when `flips()` lists it, which is when it's at an inner point whose height can move that way and leave a covering. It moves that height and no other, and keeps every tile that doesn't touch the point. A flip that fails changes nothing.
 - Every covering's heights lie between the lowest's and the highest's. That's about the heights that are stored, and how `height_map` and `corners_of` list them is only tested.
 - `frozen_tiles()` has exactly the tiles that every covering has, each once. `frozen_areas()` has the same tiles, and how it groups them is only tested.
-- Each flip from `flips_to` succeeds in its turn, and the last leaves the covering that you asked for. That the search gets that far is checked on every call, and that it's shortest is only tested.
+- Each flip from `flips_to` succeeds in its turn, and the last leaves the covering that you asked for. No sequence is shorter, and `distance_to` is its length. That the search gets that far is checked on every call.
 - A sample is labeled uniform only if the seed's last sweeps, no more of them than your limit, lead from every covering to that one, the lowest and highest included. It's labeled unmet only if those two are still apart at your limit, and then holds the lower run's covering.
 - A sweep tries a flip at every inner point, and each point reads a random bit of its own. A shuffle draws new numbers for each sweep. Each sweep of a sample has its own stream of the seed, which is the same in every run. That all this makes samples uniform is Propp and Wilson's theorem, which isn't proved here, and nor is anything about the generator's quality.
 
@@ -87,6 +87,6 @@ A mistake in these would panic, and not give a wrong answer. The proofs above re
 ## What's only tested
 The tests compare the package with a search that lists all the coverings of small regions, on every side of the origin. They also run it on winding regions, on a few very large ones, and at the ends of the coordinates.
 - Nothing panics, including the checks above. So it's only tested that every region that can be covered, and has no hole, is accepted, and that flips reach every covering.
-- Flip sequences are shortest, `distance_to` is their length, and two coverings count as being of the same region exactly when their grids and cells are the same.
+- Two coverings count as being of the same region exactly when their grids and cells are the same.
 - Samples come out equally often on small regions. On larger ones, 150 separate rooms are independent of each other, and a diamond and a hexagon with over 160 inner points each have the means and variances that are known exactly.
 - The order of each list, `Flip.reversed`, the shapes and the outlines are right. So are a cell's color, corners and neighbors, which the claims take from the same functions as the code.

@@ -364,6 +364,15 @@ pub spec fn Covering.is_reached(self, start: Covering, flips: [Flip], count: Int
 pub fn Covering.flips_to(self, goal: Covering) -> List<Flip> fails DifferentRegions {
   claim succeeds == @shares_region_with(goal)
   claim if succeeds { route.leads_to(@mesh, @heights, result, goal.heights) }
+  claim if succeeds {
+    result.size == route.fewest_flips(@mesh, @heights, goal.heights)
+  }
+
+  claim every other: List<Flip> {
+    if succeeds and route.leads_to(@mesh, @heights, other, goal.heights) {
+      result.size <= other.size
+    }
+  }
 
   if @mesh != goal.mesh { fail DifferentRegions {} }
   route.find(@mesh, @heights, goal.heights)
@@ -371,6 +380,9 @@ pub fn Covering.flips_to(self, goal: Covering) -> List<Flip> fails DifferentRegi
 
 // Returns how many flips flips_to would return, without listing them.
 pub fn Covering.distance_to(self, goal: Covering) -> Size fails DifferentRegions {
+  claim succeeds == @shares_region_with(goal)
+  claim if succeeds { result == route.fewest_flips(@mesh, @heights, goal.heights) }
+
   if @mesh != goal.mesh { fail DifferentRegions {} }
   route.distance(@mesh, @heights, goal.heights)
 }

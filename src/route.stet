@@ -4,14 +4,24 @@
 // low, or the highest of those that are too high. No node ever flips away from its goal, so no
 // sequence is shorter.
 
+part proofs/route
+
 import ./flipping { Flip }
 import ./heights { Direction }
 import ./mesh { Mesh }
 
 // Returns the length of a shortest sequence.
 pub fn distance(mesh: Mesh, start: [Int], goal: [Int]) -> Size {
+  proved require start.size == goal.size
+  claim result == fewest_flips(mesh, start, goal)
+
   var total = 0
-  for node, height in start { total += (goal[node] - height).abs() }
+  for node, height in start {
+    invariant total == gap(start, goal, node)
+
+    total += (goal[node] - height).abs()
+  }
+
   total / mesh.grid.side_count
 }
 
@@ -31,6 +41,12 @@ pub spec fn leads_to(mesh: Mesh, start: [Int], flips: [Flip], goal: [Int]) -> Bo
 pub fn find(mesh: Mesh, start: [Int], goal: [Int]) -> List<Flip> {
   proved require heights.fit(mesh, start)
   claim leads_to(mesh, start, result, goal)
+  claim result.size == fewest_flips(mesh, start, goal)
+  claim every other: List<Flip> {
+    if leads_to(mesh, start, other, goal) { result.size <= other.size }
+  } by {
+    no_flip_gains_more(mesh, start, other, goal, other.size)
+  }
 
   var current = copy start, found = List<Flip>()
 
@@ -39,6 +55,9 @@ pub fn find(mesh: Mesh, start: [Int], goal: [Int]) -> List<Flip> {
   var is_queued = List.filled(mesh.links.size, true)
   while queue.pop_front() is some(node) {
     invariant heights.fit(mesh, current) and leads_to(mesh, start, found, current)
+    invariant if are_in_step(mesh, current, goal) {
+      found.size + fewest_flips(mesh, current, goal) == fewest_flips(mesh, start, goal)
+    }
 
     is_queued[node] = false
     if current[node] == goal[node] { continue }
@@ -46,6 +65,7 @@ pub fn find(mesh: Mesh, start: [Int], goal: [Int]) -> List<Flip> {
     spec earlier = current
     if not heights.try_flip(mesh, edit current, node, direction) { continue }
     proof one_more_flip(mesh, start, found, earlier, node, direction)
+    proof flip_gains_one(mesh, earlier, goal, node, direction)
     found.push(Flip { at: mesh.points[node], direction })
 
     // The node can't go further until its neighbors have flipped, and they will queue it again.
@@ -60,22 +80,4 @@ pub fn find(mesh: Mesh, start: [Int], goal: [Int]) -> List<Flip> {
 
   if current != goal { panic("flips lead from any covering to any other") }
   found
-}
-
-proof fn one_more_flip(
-  mesh: Mesh,
-  start: [Int],
-  flips: [Flip],
-  end: [Int],
-  node: Int,
-  direction: Direction,
-) {
-  require heights.fit(mesh, end), leads_to(mesh, start, flips, end)
-  require heights.may_flip(mesh, end, node, direction)
-
-  spec longer = flips + [Flip { at: mesh.points[node], direction }]
-  claim leads_to(mesh, start, longer, heights.nudged(mesh, end, node, direction))
-
-  flipping.node_is_found(mesh, node)
-  heights.flip_keeps_fit(mesh, end, node, direction)
 }
