@@ -70,6 +70,8 @@ fn spread(mesh: Mesh, tiles: [Tile], partners: [Size], other: [Int]) -> List<Int
   var found = copy other, is_known = List.filled_by(other.size, node => not mesh.is_inner(node))
   for number, face in mesh.faces {
     invariant is_right_so_far(mesh, tiles, other, found, is_known)
+
+    // Each face gets all of its corners in its turn, so no node is left out.
     invariant every done in 0..number { knows_corners(mesh, is_known, done) }
 
     // A face's left side is on the border, or belongs to the face before it.

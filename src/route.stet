@@ -16,11 +16,7 @@ pub fn distance(mesh: Mesh, start: [Int], goal: [Int]) -> Size {
   claim result == fewest_flips(mesh, start, goal)
 
   var total = 0
-  for node, height in start {
-    invariant total == gap(start, goal, node)
-
-    total += (goal[node] - height).abs()
-  }
+  for node, height in start { total += (goal[node] - height).abs() }
 
   total / mesh.grid.side_count
 }

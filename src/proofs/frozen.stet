@@ -51,10 +51,11 @@ proof fn frozen_unless_an_end_moves(mesh: Mesh, bounds: Extremes, face: Int) {
     other = raised(mesh, bounds, bounds.lowest[to])
     raised_is_a_covering(mesh, bounds, bounds.lowest[to])
     extremes.lies_between(mesh, bounds, other)
-    heights.one_side_is_crossed(mesh, other, face)
     heights.mates_agree(mesh, other, face)
     prove not heights.is_crossed(mesh, other, face, side)
     one_side_leads_to(mesh, face, heights.mate(mesh, other, face))
+
+    // So this covering gives the face a different tile.
     prove heights.mate(mesh, other, face) != heights.mate(mesh, bounds.lowest, face)
   }
 }
