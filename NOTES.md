@@ -1,7 +1,7 @@
 # Notes
 
 ## Open questions about the spec
-- **What happens to a region that does have a hole?** The spec asks for regions without holes, and also says that a region is refused only when no covering exists. A ring may have coverings, but flips can't lead from each to every other, so its samples wouldn't be uniform. It's taken as input that the spec rules out, and fails with `has_hole`, which says nothing of whether it can be covered.
+- **What happens to a region that does have a hole?** The spec asks for regions without holes, and also says that a region is refused only when no covering exists. A ring may have coverings, but flips can't lead from each to every other, so its samples wouldn't be uniform. It's taken as input that the spec rules out, and fails with `has_hole`, which says nothing of whether it can be covered. The alternative is to cover it by a general matching, and offer no heights, flip sequences or samples for it.
 - **What is a frozen area?** It's taken to be a patch of the tiles that all coverings share. The brickwork in the corners of a random Aztec diamond is often called frozen too, but it's only very likely, so it doesn't count here.
 - **In what form do the random numbers come?** As a generator for shuffling, and as one 64-bit seed for a sample, since coupling from the past has to read the same numbers again and again.
 

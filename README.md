@@ -58,11 +58,11 @@ Each corner has a height. Going clockwise around a dark cell, it rises by 1 alon
 | `covering.flips()`, `flip(flip)` | Lists the possible flips, and makes one |
 | `covering.shuffle(edit rng, sweeps)` | Tries a random flip at each inner point, that many times |
 | `covering.flips_to(goal)`, `distance_to(goal)` | A shortest flip sequence, and its length |
-| `grid.outline(tile)`, `corners(cell)` | Points for drawing |
+| `grid.outline(tile)`, `corners(cell)` | Points for drawing. `outline` panics if the tile's cells aren't neighbors |
 
 After an unmet sample, try the **same** seed with a higher limit. Keeping only the seeds that were quick favors some coverings. A sample is as uniform as the numbers behind it, which come from a 64-bit seed and the generator in `random`.
 
-A region of a million cells is covered in about a second. Exact sampling grows with about the square of the area: an Aztec diamond of order 50 (5,100 cells) took 1 to 2 seconds, and one of order 100 took 15.
+A region of a million cells is covered in about a second. The time for an exact sample depends on the shape. On an Aztec diamond it grows with about the square of the area: order 50 (5,100 cells) took 1 to 2 seconds, and order 100 (20,200 cells) took 15. On a long, thin hexagon it grows with the cube: `hexagon(1, 1, 5000)` (20,002 cells) took 4 to 9 minutes. Pass `max_sweeps` if you can't wait.
 
 ## What's proved
 These hold for every call that returns. None says that a call won't panic, or that a sample's runs will ever meet. "Every covering" means every way of laying tiles on the region: it's proved that each has exactly one `Covering`, which is Thurston's theorem.
@@ -86,7 +86,7 @@ A mistake in these would panic, and not give a wrong answer. The proofs above re
 
 ## What's only tested
 The tests compare the package with a search that lists all the coverings of small regions, on every side of the origin. They also run it on winding regions, on a few very large ones, and at the ends of the coordinates.
-- Nothing panics, including the checks above. So it's only tested that every region that can be covered, and has no hole, is accepted, and that flips reach every covering.
+- Nothing panics on valid input, including the checks above. So it's only tested that every region that can be covered, and has no hole, is accepted, and that flips reach every covering.
 - Two coverings count as being of the same region exactly when their grids and cells are the same.
 - Samples come out equally often on small regions. On larger ones, 150 separate rooms are independent of each other, and a diamond and a hexagon with over 160 inner points each have the means and variances that are known exactly.
 - The order of each list, `Flip.reversed`, the shapes and the outlines are right. So are a cell's color, corners and neighbors, which the claims take from the same functions as the code.
