@@ -1,22 +1,24 @@
 # Notes
 
 ## Open questions about the spec
-- **What happens to a region that does have a hole?** The spec asks for regions without holes, and also says that a region is refused only when no covering exists. A ring may have coverings, but flips can't lead from each to every other, so its samples wouldn't be uniform. It's taken as input that the spec rules out, and fails with `has_hole`, which says nothing of whether it can be covered. The alternative is to cover it by a general matching, and offer no heights, flip sequences or samples for it.
-- **What is a frozen area?** It's taken to be a patch of the tiles that all coverings share. The brickwork in the corners of a random Aztec diamond is often called frozen too, but it's only very likely, so it doesn't count here.
-- **In what form do the random numbers come?** As a generator for shuffling, and as one 64-bit seed for a sample, since coupling from the past has to read the same numbers again and again.
+None.
 
 ## Rules that must always hold
 1. Every cell is covered exactly once, by a tile that lies inside my region, after every flip.
-2. My region, if it has no hole, is refused only when no covering exists.
-3. A sample is labeled uniform only when the runs from the lowest and the highest covering have met under coupling from the past.
+2. Any region, with holes or without, is refused only when no covering exists.
+3. A sample is labeled uniform only when the runs from the lowest and the highest of all the region's coverings have met under coupling from the past.
 4. No covering is lower than the lowest, or higher than the highest, anywhere.
 5. The frozen tiles are exactly those that every covering has.
-6. A flip sequence can be played flip by flip, and ends at the covering that I asked for.
+6. Flips lead from any covering of my region to any other. A flip sequence can be played flip by flip, and ends at the covering that I asked for.
+7. The flips of a covering are exactly its tight loops. Flipping up raises its own piece's heights inside the loop, and no others.
+8. Neighboring cells disagree about a shared side only in a piece that has a hole around which heights don't come back. The seams and their jumps are the same in every covering.
+9. A region without holes keeps its answers from one version to the next, including the samples and shuffles that come from the same random numbers.
 
 ## Other rules that a user would notice
 - A cell that's listed twice counts once, and the order of the cells makes no difference.
 - A gap that opens to the outside, even through a single corner, isn't a hole.
-- A region that has a hole fails with `has_hole`, even if it couldn't be covered either.
+- Missing cells that touch, even at a single corner, are one hole.
+- Asking which tiles an impossible flip would lift fails as making it would, with `ImpossibleFlip`. A possible flip's tiles come in the reading order of their dark cells.
 - The empty region has one covering, with no tiles.
 - Coordinates lie strictly between -2^62 and 2^62.
 - The first corner of each piece, in reading order, has height 0. A point where the region is pinched has a height for each part that meets there.
