@@ -64,19 +64,25 @@ fn Direction.sign(self) -> Int { 2 * Int(self) - 1 }
 pub inline fn can_flip(mesh: Mesh, heights: [Int], node: Int, direction: Direction) -> Bool {
   claim result == may_flip(mesh, heights, node, direction)
 
-  others = mesh.links[node][Int(direction)]
   needed = heights[node] + direction.sign() * (mesh.grid.side_count - 1)
-  (heights[others[0]] == needed) & (heights[others[1]] == needed) & (heights[others[2]] == needed)
+  way = Int(direction)
+
+  // A point has two links or three. A loop over so few makes a sweep up to half as slow again.
+  match mesh.links[node] {
+    [a, b] => (a.height(heights, way) == needed) & (b.height(heights, way) == needed)
+    [a, b, c] => (a.height(heights, way) == needed)
+      & (b.height(heights, way) == needed)
+      & (c.height(heights, way) == needed)
+    else => mesh.links[node].all(link => link.height(heights, way) == needed)
+  }
 }
 
 pub spec fn may_flip(mesh: Mesh, heights: [Int], node: Int, direction: Direction) -> Bool {
   drop = mesh.grid.side_count - 1
-  0 <= node < min(mesh.links.size, heights.size) and every entry in 0..3 {
+  0 <= node < min(mesh.links.size, heights.size) and every link in mesh.links[node] {
     match direction {
-      :up => heights.get(mesh.links[node][before][entry]) is some(source)
-        and source - drop == heights[node]
-      :down => heights.get(mesh.links[node][after][entry]) is some(target)
-        and heights[node] - drop == target
+      :up => heights.get(link.nodes[before]) is some(source) and source - drop == heights[node]
+      :down => heights.get(link.nodes[after]) is some(target) and heights[node] - drop == target
     }
   }
 }

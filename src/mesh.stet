@@ -14,12 +14,15 @@ import ./grid { Cell, Grid, Point }
 // it's on the border. A triangle doesn't use the last entries.
 pub data Face { cell: Cell, corners: [Size; 4], across: [Size?; 4] }
 
-// The nodes that are one side away from an inner node: first those that its sides lead to, and then
-// those that lead to it. Among squares there are only two of each kind, so one is repeated.
-pub type Links = [[Size; 3]; 2]
+// A dark face at an inner node, and the far ends of its two sides there: first the one that the
+// node leads to, and then the one that leads to the node. Sweeps read these, so they're kept small.
+pub data Link { face: u32, nodes: [u32; 2] }
 
 pub const after = 0
 pub const before = 1
+
+// Returns the height at one of a link's ends.
+pub inline fn Link.height(self, heights: [Int], way: Int) -> Int { heights[@nodes[way]] }
 
 pub type Mesh {
   pub readonly grid: Grid,
@@ -27,8 +30,8 @@ pub type Mesh {
   pub readonly faces: List<Face>,
   // Where each node is. The inner nodes come first, and then the border's, each in reading order.
   pub readonly points: List<Point>,
-  // This has an entry for each inner node.
-  pub readonly links: List<Links>,
+  // Each inner node's links, in the order of their faces.
+  pub readonly links: List<List<Link>>,
   face_numbers: Map<Cell, Size>,
 }
 
@@ -53,9 +56,9 @@ pub fn Mesh.new(grid: Grid, cells: [Cell]) -> Mesh {
   var faces = ordered.map(cell => unnumbered_face(grid, cell, face_numbers))
   (points, inner_count) = number_corners(grid, edit faces)
   prove faces.map(face => face.cell) == ordered
-  (links, fans) = link_nodes(grid, faces, inner_count)
+  links = link_nodes(grid, faces, inner_count)
   mesh = Mesh { grid, faces, points, links, face_numbers }
-  if not mesh.check_sides() or not mesh.check_order() or not mesh.check_links(fans) {
+  if not mesh.check_sides() or not mesh.check_order() or not mesh.check_links() {
     panic("the mesh was built wrongly")
   }
 
@@ -180,30 +183,20 @@ fn find_nodes(grid: Grid, faces: [Face], first_slots: [Size]) -> List<Node> {
   nodes
 }
 
-// The face that each entry of a node's links came from.
-type Fan = [Size; 3]
-
 // Every side at an inner node belongs to one dark face, so those are the only ones to visit.
-fn link_nodes(grid: Grid, faces: [Face], inner_count: Size) -> (List<Links>, List<Fan>) {
-  var links = List<Links>.filled(inner_count, [[0; 3]; 2])
-  var fans = List<Fan>.filled(inner_count, [0; 3]), counts = List.filled(inner_count, 0)
+fn link_nodes(grid: Grid, faces: [Face], inner_count: Size) -> List<List<Link>> {
+  var links = List.filled(inner_count, List<Link>())
   for number, face in faces {
     if not face.cell.is_dark() { continue }
     for side in 0..grid.side_count {
       corner = grid.following(side)
-      node = face.corners[corner]
+      (from, node) = (face.corners[side], face.corners[corner])
       if node >= inner_count { continue }
 
-      // Filling the later entries too leaves a repeat in any that no other face replaces.
-      for entry in counts[node]..3 {
-        links[node][before][entry] = face.corners[side]
-        links[node][after][entry] = face.corners[grid.following(corner)]
-        fans[node][entry] = number
-      }
-
-      counts[node] += 1
+      to = face.corners[grid.following(corner)]
+      links[node].push(Link { face: u32(number), nodes: [u32(to), u32(from)] })
     }
   }
 
-  (links, fans)
+  links
 }

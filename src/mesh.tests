@@ -13,8 +13,8 @@ test "the middle of a block is linked to all the nodes around it" {
 
   mesh = Mesh(grid, cells)
   expect mesh.links.size == 1 and mesh.points[0] == Point { x: around / 2 - 1, y: 1 }
-  sources = Set.of(mesh.links[0][before])
-  targets = Set.of(mesh.links[0][after])
+  sources = Set.of(mesh.links[0].map(link => link.nodes[before]))
+  targets = Set.of(mesh.links[0].map(link => link.nodes[after]))
   expect sources.size == around / 2 and targets.size == around / 2 and not sources.has_any(targets)
 }
 
@@ -36,18 +36,17 @@ test "each corner's node is at that corner" (grid: Grid, marks: [Bool; 20]) {
 
 test "the check notices a mesh that was built wrongly" {
   var mesh = Mesh(:squares, shapes.rectangle(2, 2))
-  fans: List<Fan> = [[0, 3, 3]]
-  expect mesh.check_sides() and mesh.check_links(fans)
+  expect mesh.check_sides() and mesh.check_links()
   match each(0..6) {
     0 => mesh.faces[0].across[1] = none
     1 => mesh.faces[0].across[1] = 2
     2 => mesh.faces[3].cell = Cell { x: 5, y: 5 }
     3 => mesh.faces[1].corners[0] = 1
     4 => mesh.points[0] = Point { x: 1, y: -1 }
-    else => mesh.links[0][before][2] = 1
+    else => mesh.links[0][1].nodes[before] = 1
   }
 
-  expect not mesh.check_sides() or not mesh.check_links(fans)
+  expect not mesh.check_sides() or not mesh.check_links()
 }
 
 test "the check notices inner nodes that are out of order, or at the same point" {

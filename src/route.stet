@@ -8,7 +8,7 @@ part proofs/route
 
 import ./flipping { Flip }
 import ./heights { Direction }
-import ./mesh { Mesh }
+import ./mesh { Mesh, after, before }
 
 // Returns the length of a shortest sequence.
 pub fn distance(mesh: Mesh, start: [Int], goal: [Int]) -> Size {
@@ -65,8 +65,9 @@ pub fn find(mesh: Mesh, start: [Int], goal: [Int]) -> List<Flip> {
     found.push(Flip { at: mesh.points[node], direction })
 
     // The node can't go further until its neighbors have flipped, and they will queue it again.
-    for others in mesh.links[node] {
-      for other in others {
+    for way in [after, before] {
+      for link in mesh.links[node] {
+        other: Size = link.nodes[way]
         if mesh.is_inner(other) and not replace(edit is_queued[other], true) {
           queue.push_back(other)
         }

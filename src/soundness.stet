@@ -13,9 +13,7 @@ pub spec fn Mesh.is_sound(self) -> Bool {
       every side in 0..@grid.side_count { @is_sound_side(face, side) }
     })
     and every node in 0..@links.size {
-      every entry in 0..3 {
-        @has_side(@links[node][before][entry], node) and @has_side(node, @links[node][after][entry])
-      }
+      every link in @links[node] { @is_sound_link(node, link) }
     }
 }
 
@@ -43,9 +41,14 @@ spec fn is_in_reading_order(points: [Point], count: Int) -> Bool {
 
 spec fn precedes(a: Point, b: Point) -> Bool { a.y < b.y or (a.y == b.y and a.x < b.x) }
 
-pub spec fn Mesh.has_side(self, from: Int, to: Int) -> Bool {
-  any face in 0..@faces.size {
-    any side in 0..@grid.side_count { @ends(face, side).0 == from and @ends(face, side).1 == to }
+// Whether a link's face has both of its sides.
+pub spec fn Mesh.is_sound_link(self, node: Int, link: Link) -> Bool {
+  @has_side(link.face, link.nodes[before], node) and @has_side(link.face, node, link.nodes[after])
+}
+
+spec fn Mesh.has_side(self, face: Int, from: Int, to: Int) -> Bool {
+  0 <= face < @faces.size and any side in 0..@grid.side_count {
+    @ends(face, side).0 == from and @ends(face, side).1 == to
   }
 }
 
@@ -56,8 +59,8 @@ pub fn Mesh.is_sound_side(self, face: Int, side: Int) -> Bool {
   (from, to) = @ends(face, side)
   if from == to or from >= @points.size or to >= @points.size { return false }
   if @points[from] != @grid.corner(@faces[face].cell, side) { return false }
-  if @is_inner(from) and not lists(@links[from][after], to) { return false }
-  if @is_inner(to) and not lists(@links[to][before], from) { return false }
+  if @is_inner(from) and not lists(@links[from], after, to) { return false }
+  if @is_inner(to) and not lists(@links[to], before, from) { return false }
 
   other = @faces[face].across[side] else return not @is_inner(from) and not @is_inner(to)
   back = @grid.opposite(side)
@@ -67,9 +70,7 @@ pub fn Mesh.is_sound_side(self, face: Int, side: Int) -> Bool {
     and @ends(other, back) == (from, to)
 }
 
-fn lists(nodes: [Size; 3], node: Size) -> Bool {
-  nodes[0] == node or nodes[1] == node or nodes[2] == node
-}
+fn lists(links: [Link], way: Int, node: Size) -> Bool { links.any(link => link.nodes[way] == node) }
 
 fn Mesh.check_sides(self) -> Bool {
   claim if result {
@@ -99,20 +100,17 @@ fn Mesh.check_order(self) -> Bool {
   true
 }
 
-fn Mesh.check_links(self, fans: [Fan]) -> Bool {
+fn Mesh.check_links(self) -> Bool {
   claim if result {
     @links.size <= @points.size and every node in 0..@links.size {
-      every entry in 0..3 {
-        @has_side(@links[node][before][entry], node) and @has_side(node, @links[node][after][entry])
-      }
+      every link in @links[node] { @is_sound_link(node, link) }
     }
   }
 
   for node, links in @links {
-    for entry in 0..3 {
-      face = fans[node][entry]
-      if not @face_has_side(face, links[before][entry], node) { return false }
-      if not @face_has_side(face, node, links[after][entry]) { return false }
+    for link in links {
+      if not @face_has_side(link.face, link.nodes[before], node) { return false }
+      if not @face_has_side(link.face, node, link.nodes[after]) { return false }
     }
   }
 
@@ -120,7 +118,7 @@ fn Mesh.check_links(self, fans: [Fan]) -> Bool {
 }
 
 fn Mesh.face_has_side(self, face: Size, from: Size, to: Size) -> Bool {
-  claim if result { @has_side(from, to) }
+  claim if result { @has_side(face, from, to) }
 
   for side in 0..@grid.side_count {
     if @ends(face, side) == (from, to) { return true }

@@ -31,16 +31,9 @@ proof fn none_is_higher(mesh: Mesh, top: [Int], surface: [Int], node: Int) {
 
   if mesh.is_inner(node) {
     heights.links_are_sides(mesh, surface, node)
-    sources = mesh.links[node][before]
-    entry = if top[sources[0]] < top[node] {
-      0
-    } else if top[sources[1]] < top[node] {
-      1
-    } else {
-      2
+    if mesh.links[node].first_where(each => top[each.nodes[before]] < top[node]) is some(link) {
+      none_is_higher(mesh, top, surface, link.nodes[before])
     }
-
-    none_is_higher(mesh, top, surface, sources[entry])
   }
 }
 
@@ -54,15 +47,9 @@ proof fn none_is_lower(mesh: Mesh, bottom: [Int], surface: [Int], node: Int) {
 
   if mesh.is_inner(node) {
     heights.links_are_sides(mesh, surface, node)
-    targets = mesh.links[node][after]
-    entry = if bottom[targets[0]] > bottom[node] {
-      0
-    } else if bottom[targets[1]] > bottom[node] {
-      1
-    } else {
-      2
+    if mesh.links[node].first_where(each => bottom[each.nodes[after]] > bottom[node])
+        is some(link) {
+      none_is_lower(mesh, bottom, surface, link.nodes[after])
     }
-
-    none_is_lower(mesh, bottom, surface, targets[entry])
   }
 }

@@ -156,8 +156,8 @@ pub spec fn is_step(mesh: Mesh, heights: [Int], from: Int, to: Int) -> Bool {
 
 pub proof fn links_are_sides(mesh: Mesh, heights: [Int], node: Int) {
   require fit(mesh, heights), 0 <= node < mesh.links.size
-  claim every entry in 0..3 {
-    is_step(mesh, heights, mesh.links[node][before][entry], node)
-      and is_step(mesh, heights, node, mesh.links[node][after][entry])
+  claim every link in mesh.links[node] {
+    is_step(mesh, heights, link.nodes[before], node)
+      and is_step(mesh, heights, node, link.nodes[after])
   }
 }
