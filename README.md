@@ -56,6 +56,7 @@ Each corner has a height. Going clockwise around a dark cell, it rises by 1 alon
 | `covering.tiles()`, `tile_at(cell)` | Its tiles |
 | `covering.height_map()`, `corners_of(cell)` | Its heights |
 | `covering.flips()`, `flip(flip)` | Lists the possible flips, and makes one |
+| `covering.lifted_by(flip)` | The tiles that a possible flip would lift |
 | `covering.shuffle(edit rng, sweeps)` | Tries a random flip at each inner point, that many times |
 | `covering.flips_to(goal)`, `distance_to(goal)` | A shortest flip sequence, and its length |
 | `grid.outline(tile)`, `corners(cell)` | Points for drawing. `outline` panics if the tile's cells aren't neighbors |

@@ -317,6 +317,21 @@ pub fn Covering.flips(self) -> List<Flip> {
   flipping.possible(@mesh, @heights)
 }
 
+// Whether this covering has a tile that it wouldn't have after a flip.
+pub spec fn Covering.would_lose(self, tile: Tile, flip: Flip) -> Bool {
+  flipping.lifts(@mesh, @heights, flip, tile)
+}
+
+// Returns the tiles that a flip would lift, in the reading order of their dark cells.
+pub fn Covering.lifted_by(self, flip: Flip) -> List<Tile> fails ImpossibleFlip {
+  claim succeeds == @allows(flip)
+  claim if succeeds {
+    every tile: Tile { result.has(tile) == @would_lose(tile, flip) }
+  }
+
+  flipping.lifted(@mesh, @heights, flip) else fail ImpossibleFlip { flip }
+}
+
 // Makes a flip. If it isn't possible, nothing changes.
 pub fn Covering.flip(edit self, flip: Flip) fails ImpossibleFlip {
   claim @grid() == (old self).grid() and @cells() == (old self).cells()

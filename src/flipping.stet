@@ -1,6 +1,6 @@
 // Flips as a user sees them, named by a point and not by a node.
 
-import ./grid { Point }
+import ./grid { Point, Tile }
 import ./heights { Direction }
 import ./mesh { Mesh }
 
@@ -55,6 +55,26 @@ pub fn possible(mesh: Mesh, surface: [Int]) -> List<Flip> {
   }
 
   found
+}
+
+// Returns the tiles that a flip would lift, or none if it isn't possible.
+pub fn lifted(mesh: Mesh, surface: [Int], flip: Flip) -> List<Tile>? {
+  proved require heights.fit(mesh, surface)
+  claim (result is not none) == is_possible(mesh, surface, flip)
+  claim if result is some(tiles) {
+    every tile: Tile { tiles.has(tile) == lifts(mesh, surface, flip, tile) }
+  }
+
+  node = try mesh.inner_node_at(flip.at)
+  proof heights.may_flip_if_it_fits(mesh, surface, node, flip.direction)
+  if not heights.can_flip(mesh, surface, node, flip.direction) { return none }
+  mesh.links[node].map(link => heights.tile_on(mesh, surface, link.face))
+}
+
+// Whether a tile is there before a flip, and not after it.
+pub spec fn lifts(mesh: Mesh, surface: [Int], flip: Flip, tile: Tile) -> Bool {
+  heights.has_tile(mesh, surface, tile, mesh.faces.size)
+    and not heights.has_tile(mesh, flipped(mesh, surface, flip), tile, mesh.faces.size)
 }
 
 // Makes a flip if it's possible, and returns whether it was.

@@ -41,9 +41,11 @@ spec fn is_in_reading_order(points: [Point], count: Int) -> Bool {
 
 spec fn precedes(a: Point, b: Point) -> Bool { a.y < b.y or (a.y == b.y and a.x < b.x) }
 
-// Whether a link's face has both of its sides.
+// Whether a link's face is dark, and has both of its sides.
 pub spec fn Mesh.is_sound_link(self, node: Int, link: Link) -> Bool {
-  @has_side(link.face, link.nodes[before], node) and @has_side(link.face, node, link.nodes[after])
+  @has_side(link.face, link.nodes[before], node)
+    and @has_side(link.face, node, link.nodes[after])
+    and @faces[link.face].cell.is_dark()
 }
 
 spec fn Mesh.has_side(self, face: Int, from: Int, to: Int) -> Bool {
@@ -61,6 +63,11 @@ pub fn Mesh.is_sound_side(self, face: Int, side: Int) -> Bool {
   if @points[from] != @grid.corner(@faces[face].cell, side) { return false }
   if @is_inner(from) and not lists(@links[from], after, to) { return false }
   if @is_inner(to) and not lists(@links[to], before, from) { return false }
+  if @is_inner(to)
+      and @faces[face].cell.is_dark()
+      and not @links[to].any(link => link.face == face) {
+    return false
+  }
 
   other = @faces[face].across[side] else return not @is_inner(from) and not @is_inner(to)
   back = @grid.opposite(side)
@@ -109,6 +116,7 @@ fn Mesh.check_links(self) -> Bool {
 
   for node, links in @links {
     for link in links {
+      if not @faces[link.face].cell.is_dark() { return false }
       if not @face_has_side(link.face, link.nodes[before], node) { return false }
       if not @face_has_side(link.face, node, link.nodes[after]) { return false }
     }

@@ -74,6 +74,7 @@ test "a flip changes only its own point and the tiles around it" (
     before = covering
     covering.flip(flip)
 
+    expect before.lifted_by(flip) == before.tiles().filter(tile => not covering.tiles().has(tile))
     added = Set.of(covering.tiles()).difference(Set.of(before.tiles()))
     expect added.size == if grid is :squares { 2 } else { 3 }
     expect added.all(tile => [tile.dark, tile.light].all(cell => grid.corners(cell).has(flip.at)))
@@ -122,6 +123,7 @@ test "a flip that isn't listed fails, and changes nothing" (grid: Grid, seed: u6
       flip = Flip { at: Point { x: cell.x, y: cell.y }, direction }
       if start.flips().has(flip) { continue }
       expect covering.flip(flip) fails ImpossibleFlip { flip }
+      expect covering.lifted_by(flip) fails ImpossibleFlip { flip }
       expect covering == start
     }
   }
