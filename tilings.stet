@@ -13,6 +13,7 @@ import ./src/grid
 import ./src/heights
 import ./src/holes
 import ./src/laying
+import ./src/matching
 import ./src/mesh { Mesh }
 import ./src/mixing
 import ./src/peeling
@@ -35,7 +36,7 @@ pub data DifferentRegions {}
 
 pub data Corner { point: Point, height: Int }
 
-// has_hole names a missing cell that the region surrounds. It says nothing of whether the region
+// has_hole names a missing cell that the region surrounds. The region
 // can be covered, but flips might not lead from each of its coverings to every other.
 pub type Refusal = no_covering(Bottleneck) | has_hole(Cell)
 
@@ -91,12 +92,15 @@ pub fn Region.new(grid: Grid, cells: [Cell]) -> Region fails Refusal {
   claim if fails :has_hole(gap) { holes.is_surrounded(grid, cells, gap) }
 
   mesh = Mesh(grid, cells)
-  border_heights = border.heights(mesh) catch hole {
-    if not hole.is_real(grid, cells) { panic("the hole that was found isn't one") }
-    fail Refusal.has_hole(hole.cell)
-  }
+  bounds = {
+    border_heights = border.heights(mesh) catch hole {
+      if not hole.is_real(grid, cells) { panic("the hole that was found isn't one") }
+      _ = matching.find(mesh)
+      fail Refusal.has_hole(hole.cell)
+    }
 
-  bounds = extremes.find(mesh, border_heights) catch reason {
+    extremes.find(mesh, border_heights)
+  } catch Bottleneck(reason) {
     if not reason.is_real(grid, cells) { panic("the bottleneck that was found isn't one") }
     fail Refusal.no_covering(reason)
   }

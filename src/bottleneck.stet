@@ -15,7 +15,8 @@ pub fn find_uneven_piece(mesh: Mesh) -> Bottleneck? {
     surplus[piece] += if mesh.faces[number].cell.is_dark() { 1 } else { -1 }
   }
 
-  of_piece(mesh, pieces, try surplus.find_where(count => count != 0))
+  uneven = try surplus.find_where(count => count != 0)
+  among(mesh, face => pieces[face] == uneven)
 }
 
 // path is a list of nodes that crosses the region from border to border, in fewer sides than the
@@ -27,7 +28,7 @@ pub fn beside_path(mesh: Mesh, path: [Size]) -> Bottleneck {
   for number, face in mesh.faces {
     for side in 0..mesh.grid.side_count {
       if face.cell.is_dark() and cut.has(mesh.ends(number, side)) {
-        return of_piece(mesh, pieces, pieces[number])
+        return among(mesh, each => pieces[each] == pieces[number])
       }
     }
   }
@@ -35,10 +36,11 @@ pub fn beside_path(mesh: Mesh, path: [Size]) -> Bottleneck {
   panic("a path has at least one side")
 }
 
-fn of_piece(mesh: Mesh, pieces: [Size], piece: Size) -> Bottleneck {
+// Sorts some faces by color. The color that there's more of is the crowded one.
+pub fn among(mesh: Mesh, is_included: fn(Int) -> Bool) -> Bottleneck {
   var dark = List<Cell>(), light = List<Cell>()
   for number, face in mesh.faces {
-    if pieces[number] != piece { continue }
+    if not is_included(number) { continue }
     if face.cell.is_dark() { dark.push(face.cell) } else { light.push(face.cell) }
   }
 

@@ -7,9 +7,9 @@ fn check_verdict(grid: Grid, cells: [Cell]) {
   holes = model.enclosed(grid, cells)
   region = Region(grid, cells) catch refusal {
     match refusal {
-      :has_hole(cell) => expect holes.has(cell)
+      :has_hole(cell) => expect holes.has(cell) and not model.coverings(grid, cells).is_empty()
       :no_covering(reason) => {
-        expect holes.is_empty() and model.coverings(grid, cells).is_empty()
+        expect model.coverings(grid, cells).is_empty()
         expect Set.of(reason.cells).size > reason.neighbors.size
         expect Set.of(cells).has_all(Set.of(reason.cells + reason.neighbors))
         reached = reason.cells.flat_map(cell => model.neighbors(grid, cell))
@@ -78,4 +78,11 @@ test "a region may be anywhere, and its pieces any distance apart" {
 
 test "a ring is refused for its hole, though it could be covered" {
   expect Region(:squares, shapes.drawn("###\n#.#\n###")) fails :has_hole(Cell { x: 1, y: 1 })
+}
+
+test "a floor with pillars and even colors may have a bottleneck" {
+  cells = shapes.drawn("##############\n##.#.####.#.##\n##############")
+  expect cells.count(model.is_dark) == 19 and cells.size == 38
+  expect Region(:squares, cells) fails :no_covering(_)
+  check_verdict(:squares, cells)
 }

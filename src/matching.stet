@@ -1,0 +1,51 @@
+// Finds one covering of any region, as a greatest flow from its dark cells to its light ones.
+//
+// Thurston's method is quicker, but starts from the heights of the whole border, and those around a
+// hole aren't known in advance.
+
+import graph { Network }
+import ./bottleneck { Bottleneck }
+import ./mesh { Mesh }
+
+// Returns the other face of each face's tile. Fails if there is no covering.
+pub fn find(mesh: Mesh) -> List<Size> fails Bottleneck {
+  if bottleneck.find_uneven_piece(mesh) is some(uneven) { fail uneven }
+
+  (source, sink) = (mesh.faces.size, mesh.faces.size + 1)
+  pairs = neighbors(mesh)
+  var edges = copy pairs
+  for number, face in mesh.faces {
+    edges.push(if face.cell.is_dark() { (source, number) } else { (number, sink) })
+  }
+
+  network = Network.from_edges(sink + 1, edges) else panic("the region has over 2^30 sides")
+  flow = network.max_flow(source, sink, List.filled(edges.size, u32(1)))
+
+  // The cells that could still get more flow include each dark one that's left over. They also
+  // include every neighbor of their dark cells, and each of those has a partner among them.
+  if 2 * flow.total < mesh.faces.size {
+    fail bottleneck.among(mesh, face => flow.is_source_side[face])
+  }
+
+  var partners = List<Size>.filled(mesh.faces.size, 0)
+  for edge, (dark, light) in pairs {
+    if flow.edge_flows[edge] == 0 { continue }
+    partners[dark] = light
+    partners[light] = dark
+  }
+
+  partners
+}
+
+// Returns every two faces that share a side, with the dark one first.
+fn neighbors(mesh: Mesh) -> List<(Int, Int)> {
+  var pairs = List<(Int, Int)>()
+  for number, face in mesh.faces {
+    if not face.cell.is_dark() { continue }
+    for across in face.across {
+      if across is some(other) { pairs.push((number, other)) }
+    }
+  }
+
+  pairs
+}
