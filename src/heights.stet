@@ -18,7 +18,7 @@ pub spec fn fit(mesh: Mesh, heights: [Int]) -> Bool {
 
 pub spec fn fit_side(mesh: Mesh, heights: [Int], face: Int, side: Int) -> Bool {
   (from, to) = mesh.ends(face, side)
-  rise = heights[to] - heights[from]
+  rise = heights[to] + mesh.shift(face, side) - heights[from]
   rise == 1 or (rise == 1 - mesh.grid.side_count and mesh.faces[face].across[side] is not none)
 }
 
@@ -40,7 +40,7 @@ pub fn check_fit(mesh: Mesh, heights: [Int]) -> Bool {
     for side in 0..mesh.grid.side_count {
       (from, to) = mesh.ends(face, side)
       is_inside = mesh.faces[face].across[side] is not none
-      rise = heights[to] - heights[from]
+      rise = heights[to] + mesh.shift(face, side) - heights[from]
       if rise != 1 and not (is_inside and rise == 1 - mesh.grid.side_count) { return false }
     }
   }
@@ -81,8 +81,10 @@ pub spec fn may_flip(mesh: Mesh, heights: [Int], node: Int, direction: Direction
   drop = mesh.grid.side_count - 1
   0 <= node < min(mesh.links.size, heights.size) and every link in mesh.links[node] {
     match direction {
-      :up => heights.get(link.nodes[before]) is some(source) and source - drop == heights[node]
-      :down => heights.get(link.nodes[after]) is some(target) and heights[node] - drop == target
+      :up => heights.get(link.nodes[before]) is some(source)
+        and source + link.offsets[before] - drop == heights[node]
+      :down => heights.get(link.nodes[after]) is some(target)
+        and heights[node] - drop == target + link.offsets[after]
     }
   }
 }
@@ -117,7 +119,9 @@ pub inline fn try_flip(mesh: Mesh, edit heights: [Int], node: Int, direction: Di
 // Whether a tile lies across a side.
 pub spec fn is_crossed(mesh: Mesh, heights: [Int], face: Int, side: Int) -> Bool {
   (from, to) = mesh.ends(face, side)
-  heights.get(from) is some(start) and heights.get(to) is some(end) and end < start
+  heights.get(from) is some(start)
+    and heights.get(to) is some(end)
+    and end + mesh.shift(face, side) < start
 }
 
 // Returns the side of a face that its tile lies across.
@@ -126,7 +130,7 @@ pub fn crossed_side(mesh: Mesh, heights: [Int], face: Int) -> Int {
 
   for side in 0..mesh.grid.side_count {
     (from, to) = mesh.ends(face, side)
-    if heights[to] < heights[from] { return side }
+    if heights[to] + mesh.shift(face, side) < heights[from] { return side }
   }
 
   panic("the height can't rise all the way around a cell")

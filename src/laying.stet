@@ -90,7 +90,8 @@ fn spread(mesh: Mesh, tiles: [Tile], partners: [Size], other: [Int]) -> List<Int
       }
 
       (from, to) = mesh.ends(number, side)
-      rise = if face.across[side] == partners[number] { 1 - mesh.grid.side_count } else { 1 }
+      drop = if face.across[side] == partners[number] { mesh.grid.side_count } else { 0 }
+      rise = 1 - drop - mesh.shift(number, side)
       prove mesh.is_sound_side(number, side) and is_known[from]
       prove every surface: List<Int> {
         if is_answer(mesh, tiles, other, surface) { surface[to] == found[from] + rise }

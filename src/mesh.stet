@@ -11,18 +11,21 @@ import graph { UnionFind }
 import ./grid { Cell, Grid, Point }
 
 // Side n runs from corners[n] to the following corner, and has the face across[n] beyond it, unless
-// it's on the border. A triangle doesn't use the last entries.
-pub data Face { cell: Cell, corners: [Size; 4], across: [Size?; 4] }
+// it's on the border. Along it, the height rises by shifts[n] more than it does from node to node.
+// A triangle doesn't use the last entries.
+pub data Face { cell: Cell, corners: [Size; 4], across: [Size?; 4], shifts: [i8; 4] = [0; 4] }
 
 // A dark face at an inner node, and the far ends of its two sides there: first the one that the
 // node leads to, and then the one that leads to the node. Sweeps read these, so they're kept small.
-pub data Link { face: u32, nodes: [u32; 2] }
+pub data Link { face: u32, nodes: [u32; 2], offsets: [i8; 2] }
 
 pub const after = 0
 pub const before = 1
 
-// Returns the height at one of a link's ends.
-pub inline fn Link.height(self, heights: [Int], way: Int) -> Int { heights[@nodes[way]] }
+// Returns the height at one of a link's ends, as it's seen from the link's own node.
+pub inline fn Link.height(self, heights: [Int], way: Int) -> Int {
+  heights[@nodes[way]] + @offsets[way]
+}
 
 pub type Mesh {
   pub readonly grid: Grid,
@@ -90,6 +93,8 @@ pub fn Mesh.ends(self, face: Int, side: Int) -> (Size, Size) {
   corners = @faces[face].corners
   (corners[side], corners[@grid.following(side)])
 }
+
+pub fn Mesh.shift(self, face: Int, side: Int) -> Int { @faces[face].shifts[side] }
 
 // Groups the faces that can reach each other by sides for which is_open(face, side) is true. Each
 // face is labeled with the first face of its group.
@@ -194,7 +199,8 @@ fn link_nodes(grid: Grid, faces: [Face], inner_count: Size) -> List<List<Link>> 
       if node >= inner_count { continue }
 
       to = face.corners[grid.following(corner)]
-      links[node].push(Link { face: u32(number), nodes: [u32(to), u32(from)] })
+      offsets = [face.shifts[corner], -face.shifts[side]]
+      links[node].push(Link { face: u32(number), nodes: [u32(to), u32(from)], offsets })
     }
   }
 

@@ -37,12 +37,15 @@ test "each corner's node is at that corner" (grid: Grid, marks: [Bool; 20]) {
 test "the check notices a mesh that was built wrongly" {
   var mesh = Mesh(:squares, shapes.rectangle(2, 2))
   expect mesh.check_sides() and mesh.check_links()
-  match each(0..6) {
+  match each(0..9) {
     0 => mesh.faces[0].across[1] = none
     1 => mesh.faces[0].across[1] = 2
     2 => mesh.faces[3].cell = Cell { x: 5, y: 5 }
     3 => mesh.faces[1].corners[0] = 1
     4 => mesh.points[0] = Point { x: 1, y: -1 }
+    5 => mesh.faces[0].shifts = [1, 0, 0, 0]
+    6 => mesh.faces[1].shifts = [1, 0, -1, 0]
+    7 => mesh.links[0][0].offsets[after] = 1
     else => mesh.links[0][1].nodes[before] = 1
   }
 

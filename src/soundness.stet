@@ -8,6 +8,7 @@ pub spec fn Mesh.is_sound(self) -> Bool {
     and is_in_reading_order(@points, @links.size)
     and (every cell, face in @face_numbers { face < @faces.size and @faces[face].cell == cell })
     and (every face in @faces { sees_neighbors(@grid, face, @face_numbers) })
+    and (every face in 0..@faces.size { @is_level(face) })
     and (every face in 0..@faces.size { @face_at(@faces[face].cell) == face })
     and (every face in 0..@faces.size {
       every side in 0..@grid.side_count { @is_sound_side(face, side) }
@@ -43,14 +44,14 @@ spec fn precedes(a: Point, b: Point) -> Bool { a.y < b.y or (a.y == b.y and a.x 
 
 // Whether a link's face is dark, and has both of its sides.
 pub spec fn Mesh.is_sound_link(self, node: Int, link: Link) -> Bool {
-  @has_side(link.face, link.nodes[before], node)
-    and @has_side(link.face, node, link.nodes[after])
+  @has_side(link.face, link.nodes[before], node, -Int(link.offsets[before]))
+    and @has_side(link.face, node, link.nodes[after], link.offsets[after])
     and @faces[link.face].cell.is_dark()
 }
 
-spec fn Mesh.has_side(self, face: Int, from: Int, to: Int) -> Bool {
+spec fn Mesh.has_side(self, face: Int, from: Int, to: Int, shift: Int) -> Bool {
   0 <= face < @faces.size and any side in 0..@grid.side_count {
-    @ends(face, side).0 == from and @ends(face, side).1 == to
+    @ends(face, side).0 == from and @ends(face, side).1 == to and @shift(face, side) == shift
   }
 }
 
@@ -59,10 +60,11 @@ spec fn Mesh.has_side(self, face: Int, from: Int, to: Int) -> Bool {
 // side.
 pub fn Mesh.is_sound_side(self, face: Int, side: Int) -> Bool {
   (from, to) = @ends(face, side)
+  shift = @shift(face, side)
   if from == to or from >= @points.size or to >= @points.size { return false }
   if @points[from] != @grid.corner(@faces[face].cell, side) { return false }
-  if @is_inner(from) and not lists(@links[from], after, to) { return false }
-  if @is_inner(to) and not lists(@links[to], before, from) { return false }
+  if @is_inner(from) and not lists(@links[from], after, to, shift) { return false }
+  if @is_inner(to) and not lists(@links[to], before, from, -shift) { return false }
   if @is_inner(to)
       and @faces[face].cell.is_dark()
       and not @links[to].any(link => link.face == face) {
@@ -75,11 +77,24 @@ pub fn Mesh.is_sound_side(self, face: Int, side: Int) -> Bool {
     and @grid.touches(@faces[face].cell, @faces[other].cell)
     and @faces[other].across[back] == face
     and @ends(other, back) == (from, to)
+    and @shift(other, back) == shift
 }
 
-fn lists(links: [Link], way: Int, node: Size) -> Bool { links.any(link => link.nodes[way] == node) }
+fn lists(links: [Link], way: Int, node: Size, offset: Int) -> Bool {
+  links.any(link => link.nodes[way] == node and link.offsets[way] == offset)
+}
+
+// Whether the shifts around a face add up to 0, as its rises have to.
+fn Mesh.is_level(self, face: Int) -> Bool {
+  last = if @grid is :squares { @shift(face, 3) } else { 0 }
+  @shift(face, 0) + @shift(face, 1) + @shift(face, 2) + last == 0
+}
 
 fn Mesh.check_sides(self) -> Bool {
+  claim if result {
+    every face in 0..@faces.size { @is_level(face) }
+  }
+
   claim if result {
     every face in 0..@faces.size {
       every side in 0..@grid.side_count { @is_sound_side(face, side) }
@@ -87,6 +102,7 @@ fn Mesh.check_sides(self) -> Bool {
   }
 
   for face in 0..@faces.size {
+    if not @is_level(face) { return false }
     for side in 0..@grid.side_count {
       if not @is_sound_side(face, side) { return false }
     }
@@ -117,19 +133,24 @@ fn Mesh.check_links(self) -> Bool {
   for node, links in @links {
     for link in links {
       if not @faces[link.face].cell.is_dark() { return false }
-      if not @face_has_side(link.face, link.nodes[before], node) { return false }
-      if not @face_has_side(link.face, node, link.nodes[after]) { return false }
+      if not @face_has_side(link.face, link.nodes[before], node, -Int(link.offsets[before])) {
+        return false
+      }
+
+      if not @face_has_side(link.face, node, link.nodes[after], link.offsets[after]) {
+        return false
+      }
     }
   }
 
   @links.size <= @points.size
 }
 
-fn Mesh.face_has_side(self, face: Size, from: Size, to: Size) -> Bool {
-  claim if result { @has_side(face, from, to) }
+fn Mesh.face_has_side(self, face: Size, from: Size, to: Size, shift: Int) -> Bool {
+  claim if result { @has_side(face, from, to, shift) }
 
   for side in 0..@grid.side_count {
-    if @ends(face, side) == (from, to) { return true }
+    if @ends(face, side) == (from, to) and @shift(face, side) == shift { return true }
   }
 
   false

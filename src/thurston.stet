@@ -17,8 +17,11 @@ pub spec fn is_laid_across(mesh: Mesh, tiles: [Tile], face: Int, side: Int) -> B
     and grid.joins(tiles, here.cell, there.cell)
 }
 
+// How much higher the node at the end of a side is than the one at its start.
 pub spec fn rise(mesh: Mesh, tiles: [Tile], face: Int, side: Int) -> Int {
-  if is_laid_across(mesh, tiles, face, side) { 1 - mesh.grid.side_count } else { 1 }
+  if not 0 <= face < mesh.faces.size or not 0 <= side < 4 { return 0 }
+  drop = if is_laid_across(mesh, tiles, face, side) { mesh.grid.side_count } else { 0 }
+  1 - drop - mesh.shift(face, side)
 }
 
 // Whether some heights drop across each of the tiles, and rise by 1 along every other side.

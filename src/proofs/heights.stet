@@ -147,17 +147,17 @@ pub proof fn listed_is_a_covering(mesh: Mesh, heights: [Int]) {
   listed_so_far(mesh, heights, mesh.faces.size)
 }
 
-pub spec fn is_step(mesh: Mesh, heights: [Int], from: Int, to: Int) -> Bool {
+pub spec fn is_step(mesh: Mesh, heights: [Int], from: Int, to: Int, shift: Int) -> Bool {
   0 <= from < heights.size
     and 0 <= to < heights.size
-    and (heights[to] - heights[from] == 1
-      or heights[to] - heights[from] == 1 - mesh.grid.side_count)
+    and (heights[to] + shift - heights[from] == 1
+      or heights[to] + shift - heights[from] == 1 - mesh.grid.side_count)
 }
 
 pub proof fn links_are_sides(mesh: Mesh, heights: [Int], node: Int) {
   require fit(mesh, heights), 0 <= node < mesh.links.size
   claim every link in mesh.links[node] {
-    is_step(mesh, heights, link.nodes[before], node)
-      and is_step(mesh, heights, node, link.nodes[after])
+    is_step(mesh, heights, link.nodes[before], node, -Int(link.offsets[before]))
+      and is_step(mesh, heights, node, link.nodes[after], link.offsets[after])
   }
 }
