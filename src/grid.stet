@@ -132,6 +132,10 @@ internal proof fn Grid.one_neighbor_is(self, cell: Cell, other: Cell) {
   }
 }
 
+internal fn Grid.left_side(self, cell: Cell) -> Int {
+  neighbor_offsets(self, cell.is_dark()).find((-1, 0)) else panic("every cell has a left side")
+}
+
 // In both tables, a triangle's fourth entry is never read.
 table corner_offsets(grid: Grid, is_dark: Bool) -> [(Int, Int); 4] {
   :squares   | true  => [(0, 0), (1, 0), (1, 1), (0, 1)]

@@ -3,7 +3,7 @@
 // Thurston's method is quicker, but starts from the heights of the whole border, and those around a
 // hole aren't known in advance.
 
-import graph { Network }
+import graph { Graph, Network }
 import ./bottleneck { Bottleneck }
 import ./mesh { Mesh }
 
@@ -35,6 +35,19 @@ pub fn find(mesh: Mesh) -> List<Size> fails Bottleneck {
   }
 
   partners
+}
+
+// Returns each face's block. Two neighbors are in the same one if some covering has a tile on them,
+// which is when this covering has that tile, or a loop that would lay it. Where two blocks meet,
+// the dark face has the greater one.
+pub fn blocks(mesh: Mesh, partners: [Size]) -> List<u32> {
+  var steps = neighbors(mesh)
+  for number, face in mesh.faces {
+    if not face.cell.is_dark() { steps.push((number, partners[number])) }
+  }
+
+  loops = Graph.from_edges(mesh.faces.size, steps) else panic("the region has over 2^30 sides")
+  loops.strongly_connected_components().labels
 }
 
 // Returns every two faces that share a side, with the dark one first.

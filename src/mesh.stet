@@ -4,8 +4,11 @@
 // A face is a cell, and a node is a corner that faces share. Where cells meet at a point but aren't
 // joined by sides around it, each group of them has its own node there. So a region that's pinched
 // at a corner behaves as if it had been pulled slightly apart.
+//
+// If the region has holes, its mesh is then divided into blocks, as dividing.stet explains. Until
+// it is, all of its faces are in one block, and all of their shifts are 0.
 
-part soundness
+part dividing, soundness
 
 import graph { UnionFind }
 import ./grid { Cell, Grid, Point }
@@ -13,7 +16,13 @@ import ./grid { Cell, Grid, Point }
 // Side n runs from corners[n] to the following corner, and has the face across[n] beyond it, unless
 // it's on the border. Along it, the height rises by shifts[n] more than it does from node to node.
 // A triangle doesn't use the last entries.
-pub data Face { cell: Cell, corners: [Size; 4], across: [Size?; 4], shifts: [i8; 4] = [0; 4] }
+pub data Face {
+  cell: Cell,
+  corners: [Size; 4],
+  across: [Size?; 4],
+  shifts: [i8; 4] = [0; 4],
+  block: u32 = 0,
+}
 
 // A dark face at an inner node, and the far ends of its two sides there: first the one that the
 // node leads to, and then the one that leads to the node. Sweeps read these, so they're kept small.
@@ -36,13 +45,14 @@ pub type Mesh {
   // Each inner node's links, in the order of their faces.
   pub readonly links: List<List<Link>>,
   face_numbers: Map<Cell, Size>,
+  pub readonly is_divided: Bool = false,
 }
 
 pub Mesh is Equal
 
 // The cells may come in any order, and one that's repeated counts once.
 pub fn Mesh.new(grid: Grid, cells: [Cell]) -> Mesh {
-  claim result.is_sound() and result.grid == grid
+  claim result.is_sound() and result.grid == grid and not result.is_divided
   claim every cell: Cell { result.cells().has(cell) == cells.has(cell) }
 
   var ordered = cells.sorted_by(cell => (cell.y, cell.x))
@@ -57,7 +67,9 @@ pub fn Mesh.new(grid: Grid, cells: [Cell]) -> Mesh {
   }
 
   var faces = ordered.map(cell => unnumbered_face(grid, cell, face_numbers))
-  (points, inner_count) = number_corners(grid, edit faces)
+  first_slots = join_corners(grid, faces, (_, _) => true).labels(slot(faces.size, 0))
+  nodes = find_nodes(grid, faces, first_slots)
+  (points, inner_count) = number_corners(grid, edit faces, first_slots, nodes)
   prove faces.map(face => face.cell) == ordered
   links = link_nodes(grid, faces, inner_count)
   mesh = Mesh { grid, faces, points, links, face_numbers }
@@ -125,18 +137,21 @@ fn unnumbered_face(grid: Grid, cell: Cell, face_numbers: Map<Cell, Size>) -> Fac
 }
 
 // A slot is one corner of one face.
-fn slot(face: Int, corner: Int) -> Size { 4 * face + corner }
+pub fn slot(face: Int, corner: Int) -> Size { 4 * face + corner }
 
 data Node { slot: Size, point: Point, is_on_border: Bool }
 
 // Fills in the faces' corners. Returns each node's point, and the number of inner nodes.
-fn number_corners(grid: Grid, edit faces: [Face]) -> (List<Point>, Size) {
+fn number_corners(
+  grid: Grid,
+  edit faces: [Face],
+  first_slots: [Size],
+  take nodes: List<Node>,
+) -> (List<Point>, Size) {
   claim every number, face in faces {
     face.cell == (old faces)[number].cell and face.across == (old faces)[number].across
   }
 
-  first_slots = join_corners(grid, faces)
-  var nodes = find_nodes(grid, faces, first_slots)
   nodes.sort_by(node => (node.is_on_border, node.point.y, node.point.x))
 
   var numbers = List<Size>.filled(first_slots.size, 0)
@@ -150,19 +165,20 @@ fn number_corners(grid: Grid, edit faces: [Face]) -> (List<Point>, Size) {
   (nodes.map(node => node.point), nodes.count(node => not node.is_on_border))
 }
 
-// Returns, for each slot, the first slot that's at the same node.
-fn join_corners(grid: Grid, faces: [Face]) -> List<Size> {
+// Joins the slots that meet across the sides for which is_open(face, side) is true.
+pub fn join_corners(grid: Grid, faces: [Face], is_open: fn(Int, Int) -> Bool) -> UnionFind {
   var joined = UnionFind.new()
   for number, face in faces {
     for side in 0..grid.side_count {
       other = face.across[side] else continue
+      if not is_open(number, side) { continue }
       back = grid.opposite(side)
       _ = joined.union(slot(number, side), slot(other, back))
       _ = joined.union(slot(number, grid.following(side)), slot(other, grid.following(back)))
     }
   }
 
-  joined.labels(slot(faces.size, 0))
+  joined
 }
 
 fn find_nodes(grid: Grid, faces: [Face], first_slots: [Size]) -> List<Node> {

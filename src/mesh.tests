@@ -1,4 +1,5 @@
 import ../shapes
+import ./matching
 
 test "the order of the cells and any repeats make no difference" {
   cells = shapes.rectangle(3, 2)
@@ -62,4 +63,36 @@ test "the check notices inner nodes that are out of order, or at the same point"
   }
 
   expect not mesh.check_order()
+}
+
+pub fn divided(picture: Str) -> Mesh {
+  whole = Mesh(:squares, shapes.drawn(picture))
+  partners = matching.find(whole)
+  whole.divided(partners, matching.blocks(whole, partners))
+}
+
+test "a hole's whole border is one inner node, at its first point" {
+  mesh = divided("###\n#.#\n###")
+  expect mesh.points == [Point { x: 1, y: 1 }, Point { x: 0, y: 0 }] and mesh.links.size == 1
+  expect mesh.links[0].map(link => link.face) == [0, 2, 5, 7]
+}
+
+test "a corridor that can only be covered in one way is walled off from its rooms" {
+  mesh = divided("###..##\n#.#####\n###")
+  expect Set.of(mesh.pieces((_, _) => true)).size == 3
+  expect mesh.points[..mesh.links.size] == [Point { x: 1, y: 1 }, Point { x: 6, y: 1 }]
+}
+
+test "the check notices a wall that a tile could lie across" {
+  var mesh = divided("##\n##")
+  expect mesh.check_walls()
+  block = each(u32(0), u32(1), u32(2))
+  for edit face in mesh.faces {
+    face.block = if face.cell.y == 0 { 1 } else { block }
+    for edit across in face.across {
+      if across is some(other) and other / 2 != face.cell.y { across = none }
+    }
+  }
+
+  expect not mesh.check_walls()
 }

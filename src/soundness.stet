@@ -7,7 +7,9 @@ pub spec fn Mesh.is_sound(self) -> Bool {
   @links.size <= @points.size
     and is_in_reading_order(@points, @links.size)
     and (every cell, face in @face_numbers { face < @faces.size and @faces[face].cell == cell })
-    and (every face in @faces { sees_neighbors(@grid, face, @face_numbers) })
+    and (every face in 0..@faces.size {
+      every side in 0..@grid.side_count { @is_open_or_walled(face, side) }
+    })
     and (every face in 0..@faces.size { @is_level(face) })
     and (every face in 0..@faces.size { @face_at(@faces[face].cell) == face })
     and (every face in 0..@faces.size {
@@ -29,6 +31,46 @@ spec fn sees_neighbors(grid: Grid, face: Face, face_numbers: Map<Cell, Size>) ->
       face.across[side] is none
     }
   }
+}
+
+// A neighbor in the same block is across a side. One in another block is behind a wall, and then
+// the dark face of the two has the greater block. walls.stet shows that no tile can lie there.
+pub spec fn Mesh.is_open_or_walled(self, face: Int, side: Int) -> Bool {
+  opaque
+
+  here = @faces[face]
+  cell = @grid.neighbor(here.cell, side) else return here.across[side] is none
+  other = @face_numbers.get(cell) else return here.across[side] is none
+  there = @faces.get(other) else return false
+  if here.block == there.block { return here.across[side] == other }
+  here.across[side] is none and here.cell.is_dark() == (here.block > there.block)
+}
+
+fn Mesh.check_walls(self) -> Bool {
+  claim if result {
+    every face in 0..@faces.size {
+      every side in 0..@grid.side_count { @is_open_or_walled(face, side) }
+    }
+  }
+
+  for face in 0..@faces.size {
+    for side in 0..@grid.side_count {
+      if not @check_wall(face, side) { return false }
+    }
+  }
+
+  true
+}
+
+fn Mesh.check_wall(self, face: Int, side: Int) -> Bool {
+  claim if result { @is_open_or_walled(face, side) }
+
+  here = @faces[face]
+  cell = @grid.neighbor(here.cell, side) else return here.across[side] is none
+  other = @face_at(cell) else return here.across[side] is none
+  block = @faces[other].block
+  if here.across[side] is some(across) { return across == other and here.block == block }
+  if here.cell.is_dark() { here.block > block } else { here.block < block }
 }
 
 // Whether the first points are in reading order, with no repeats.
@@ -55,14 +97,20 @@ spec fn Mesh.has_side(self, face: Int, from: Int, to: Int, shift: Int) -> Bool {
   }
 }
 
-// A side starts at its cell's corner, and is among the links of each inner node that it touches.
-// Either it's on the border and touches none, or the face across it is a neighbor that has the same
-// side.
+// Unless the mesh is divided, a side starts at its cell's corner and has no shift. On the border,
+// it touches no inner node, or else is part of a gap's. Any other side is among the links of each
+// inner node that it touches, and the face across it is a neighbor that has the same side.
 pub fn Mesh.is_sound_side(self, face: Int, side: Int) -> Bool {
   (from, to) = @ends(face, side)
   shift = @shift(face, side)
-  if from == to or from >= @points.size or to >= @points.size { return false }
-  if @points[from] != @grid.corner(@faces[face].cell, side) { return false }
+  if from >= @points.size or to >= @points.size { return false }
+  if not @is_divided {
+    if from == to or shift != 0 { return false }
+    if @points[from] != @grid.corner(@faces[face].cell, side) { return false }
+  }
+
+  other = @faces[face].across[side] else return from == to or not (@is_inner(from) or @is_inner(to))
+  if @is_inner(from) and from == to { return false }
   if @is_inner(from) and not lists(@links[from], after, to, shift) { return false }
   if @is_inner(to) and not lists(@links[to], before, from, -shift) { return false }
   if @is_inner(to)
@@ -71,7 +119,6 @@ pub fn Mesh.is_sound_side(self, face: Int, side: Int) -> Bool {
     return false
   }
 
-  other = @faces[face].across[side] else return not @is_inner(from) and not @is_inner(to)
   back = @grid.opposite(side)
   other < @faces.size
     and @grid.touches(@faces[face].cell, @faces[other].cell)
@@ -156,10 +203,11 @@ fn Mesh.face_has_side(self, face: Size, from: Size, to: Size, shift: Int) -> Boo
   false
 }
 
-// A cell of the region that touches a face is across exactly one of its sides.
+// A cell of the same block that touches a face is across exactly one of its sides.
 pub proof fn one_side_leads_to(mesh: Mesh, face: Int, other: Int) {
   require mesh.is_sound(), 0 <= face < mesh.faces.size, 0 <= other < mesh.faces.size
   require mesh.grid.touches(mesh.faces[face].cell, mesh.faces[other].cell)
+  require mesh.faces[face].block == mesh.faces[other].block
 
   spec way = mesh.grid.side_toward(mesh.faces[face].cell, mesh.faces[other].cell)
   claim 0 <= way < mesh.grid.side_count
