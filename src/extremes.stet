@@ -6,10 +6,11 @@
 
 part proofs/extremes
 
-import graph { Graph }
+import graph { Graph, Network }
 import ./bottleneck { Bottleneck }
 import ./heights { Direction }
 import ./mesh { Mesh, after, before }
+import ./ranking
 
 pub data Extremes { lowest: List<Int>, highest: List<Int> }
 
@@ -27,15 +28,17 @@ pub spec fn Extremes.fit(self, mesh: Mesh) -> Bool {
   }
 }
 
-// Whether both are coverings, and neither can flip any further from the other.
+// Whether both are coverings that have rankings, and neither can flip any further from the other.
 pub spec fn Extremes.are_stuck(self, mesh: Mesh) -> Bool {
   @admit(mesh, @lowest)
     and @admit(mesh, @highest)
+    and ranking.is_possible(mesh, @lowest)
+    and ranking.is_possible(mesh, @highest)
     and is_stuck(mesh, @lowest, :down)
     and is_stuck(mesh, @highest, :up)
 }
 
-// Fails if there is no covering.
+// This is for a region without holes. It fails if there is no covering.
 pub fn find(mesh: Mesh, border: [Int?]) -> Extremes fails Bottleneck {
   claim if succeeds and mesh.is_sound() { result.fit(mesh) }
 
@@ -54,6 +57,37 @@ pub fn find(mesh: Mesh, border: [Int?]) -> Extremes fails Bottleneck {
   bounds
 }
 
+// This is for a divided mesh, whose border is at 0. There a side's length is how much more the
+// height could rise along it than it does in the base covering.
+pub fn from_base(mesh: Mesh) -> Extremes {
+  claim if mesh.is_sound() { result.fit(mesh) }
+
+  var edges = List<(Int, Int)>(), lengths = List<u32>()
+  for number, face in mesh.faces {
+    if not face.cell.is_dark() { continue }
+    for side in 0..mesh.grid.side_count {
+      edges.push(mesh.ends(number, side))
+      lengths.push(u32(1 - mesh.shift(number, side)))
+    }
+  }
+
+  outgoing =
+    Network.from_edges(mesh.points.size, edges) else panic("the region has over 2^30 sides")
+  depths = distances_from_border(mesh, outgoing.reversed(), lengths)
+  highest = distances_from_border(mesh, outgoing, lengths)
+  bounds = Extremes { lowest: depths.map(depth => -depth), highest }
+  if not bounds.check(mesh) { panic("the extremes that were found are wrong") }
+  bounds
+}
+
+fn distances_from_border(mesh: Mesh, sides: Network, lengths: [u32]) -> List<Int> {
+  border = List.filled_by(mesh.points.size - mesh.links.size, at => mesh.links.size + at)
+  paths = sides.shortest_paths(border, lengths)
+  List.filled_by(mesh.points.size, node => {
+    paths.cost(node) else panic("a path leads to every node from the border")
+  })
+}
+
 // A covering that can't flip down anywhere is the lowest, and one that can't flip up is the
 // highest.
 fn Extremes.check(self, mesh: Mesh) -> Bool {
@@ -61,6 +95,7 @@ fn Extremes.check(self, mesh: Mesh) -> Bool {
 
   if not heights.check_fit(mesh, @lowest) or not heights.check_fit(mesh, @highest) { return false }
   if @lowest[mesh.links.size..] != @highest[mesh.links.size..] { return false }
+  if not ranking.confirm(mesh, @lowest) or not ranking.confirm(mesh, @highest) { return false }
   for node in 0..mesh.links.size {
     if heights.can_flip(mesh, @lowest, node, :down) { return false }
     if heights.can_flip(mesh, @highest, node, :up) { return false }

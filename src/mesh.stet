@@ -210,10 +210,12 @@ fn link_nodes(grid: Grid, faces: [Face], inner_count: Size) -> List<List<Link>> 
   for number, face in faces {
     if not face.cell.is_dark() { continue }
     for side in 0..grid.side_count {
-      corner = grid.following(side)
+      var corner = grid.following(side)
       (from, node) = (face.corners[side], face.corners[corner])
-      if node >= inner_count { continue }
+      if node >= inner_count or node == from { continue }
 
+      // A face that lies along a ring's gap has several corners in a row at its node.
+      while face.corners[grid.following(corner)] == node { corner = grid.following(corner) }
       to = face.corners[grid.following(corner)]
       offsets = [face.shifts[corner], -face.shifts[side]]
       links[node].push(Link { face: u32(number), nodes: [u32(to), u32(from)], offsets })

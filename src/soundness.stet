@@ -84,11 +84,13 @@ spec fn is_in_reading_order(points: [Point], count: Int) -> Bool {
 
 spec fn precedes(a: Point, b: Point) -> Bool { a.y < b.y or (a.y == b.y and a.x < b.x) }
 
-// Whether a link's face is dark, and has both of its sides.
+// Whether a link's face is dark and has both of its sides, and they end at other nodes.
 pub spec fn Mesh.is_sound_link(self, node: Int, link: Link) -> Bool {
   @has_side(link.face, link.nodes[before], node, -Int(link.offsets[before]))
     and @has_side(link.face, node, link.nodes[after], link.offsets[after])
     and @faces[link.face].cell.is_dark()
+    and link.nodes[before] != node
+    and link.nodes[after] != node
 }
 
 spec fn Mesh.has_side(self, face: Int, from: Int, to: Int, shift: Int) -> Bool {
@@ -179,6 +181,7 @@ fn Mesh.check_links(self) -> Bool {
 
   for node, links in @links {
     for link in links {
+      if link.nodes[before] == node or link.nodes[after] == node { return false }
       if not @faces[link.face].cell.is_dark() { return false }
       if not @face_has_side(link.face, link.nodes[before], node, -Int(link.offsets[before])) {
         return false
