@@ -27,14 +27,13 @@ pub type Point = grid.Point
 pub type Tile = grid.Tile
 pub type Bottleneck = bottleneck.Bottleneck
 pub type BadTiles = laying.BadTiles
+pub type Corner = heights.Corner
 pub type Direction = heights.Direction
 pub type Flip = flipping.Flip
 
 pub data ImpossibleFlip { flip: Flip }
 
 pub data DifferentRegions {}
-
-pub data Corner { point: Point, height: Int }
 
 // has_hole names a missing cell that the region surrounds. The region
 // can be covered, but flips might not lead from each of its coverings to every other.

@@ -6,8 +6,10 @@
 
 part proofs/heights
 
-import ./grid { Cell, Tile }
+import ./grid { Cell, Point, Tile }
 import ./mesh { Mesh, after, before }
+
+pub data Corner { point: Point, height: Int }
 
 // Whether some heights are those of a covering.
 pub spec fn fit(mesh: Mesh, heights: [Int]) -> Bool {
