@@ -17,6 +17,7 @@ import ./src/matching
 import ./src/mesh { Mesh }
 import ./src/mixing
 import ./src/peeling
+import ./src/relief { Relief }
 import ./src/route
 import ./src/thurston
 
@@ -35,20 +36,14 @@ pub data ImpossibleFlip { flip: Flip }
 
 pub data DifferentRegions {}
 
-// has_hole names a missing cell that the region surrounds. The region
-// can be covered, but flips might not lead from each of its coverings to every other.
-pub type Refusal = no_covering(Bottleneck) | has_hole(Cell)
+pub type Refusal = no_covering(Bottleneck)
 
 Refusal is Shown {
   fn text(self) -> LogLine {
-    match self {
-      :no_covering(reason) => {
-        (need, have) = (reason.cells.size, reason.neighbors.size)
-        first = reason.cells.first() else return "no covering exists"
-        "no covering exists: some cells, from {first} on, outnumber their neighbors {need} to {have}"
-      }
-      :has_hole(cell) => "the region has a hole at {cell}"
-    }
+    :no_covering(reason) = self
+    (need, have) = (reason.cells.size, reason.neighbors.size)
+    first = reason.cells.first() else return "no covering exists"
+    "no covering exists: some cells, from {first} on, outnumber their neighbors {need} to {have}"
   }
 }
 
@@ -60,13 +55,14 @@ DifferentRegions is Shown {
   fn text(self) -> LogLine { "the coverings are of different regions" }
 }
 
-// A set of cells that has no holes, and has at least one covering.
-pub type Region { mesh: Frozen<Mesh>, bounds: extremes.Extremes }
+// A set of cells that has at least one covering. It has a relief if it has holes. Otherwise its
+// nodes are its corners, and their heights are the height map.
+pub type Region { mesh: Frozen<Mesh>, relief: Frozen<Relief>?, bounds: extremes.Extremes }
   claim @bounds.fit(@mesh)
   claim peeling.is_possible(@mesh)
 
 // One way to cover a region. It shares the region's layout, so a copy only costs its heights.
-pub type Covering { mesh: Frozen<Mesh>, heights: List<Int> }
+pub type Covering { mesh: Frozen<Mesh>, relief: Frozen<Relief>?, heights: List<Int> }
   claim heights.fit(@mesh, @heights)
 
 pub Covering is Equal
@@ -77,36 +73,53 @@ pub Covering is Equal
 pub type Sample = uniform(Covering) | unmet(Covering)
 
 // The cells may come in any order, and one that's repeated counts once. They may form several
-// pieces, and may touch at corners.
+// pieces, have holes, and touch at corners.
 pub fn Region.new(grid: Grid, cells: [Cell]) -> Region fails Refusal {
   claim if succeeds {
     result.grid() == grid and every cell: Cell { result.cells().has(cell) == cells.has(cell) }
   }
 
-  claim if fails :no_covering(_) {
+  claim if fails {
     every tiles: List<Tile> { not grid.is_covering(cells, tiles) }
   }
 
   claim if fails :no_covering(reason) { reason.is_real(grid, cells) }
-  claim if fails :has_hole(gap) { holes.is_surrounded(grid, cells, gap) }
+  claim if succeeds and not result.is_solid() {
+    any gap: Cell { holes.is_surrounded(grid, cells, gap) }
+  }
 
-  mesh = Mesh(grid, cells)
-  bounds = {
-    border_heights = border.heights(mesh) catch hole {
+  whole = Mesh(grid, cells)
+  {
+    border_heights = border.heights(whole) catch hole {
       if not hole.is_real(grid, cells) { panic("the hole that was found isn't one") }
-      _ = matching.find(mesh)
-      fail Refusal.has_hole(hole.cell)
+      return region_with_holes(whole)
     }
 
-    extremes.find(mesh, border_heights)
-  } catch Bottleneck(reason) {
+    bounds = extremes.find(whole, border_heights)
+    if not peeling.confirm(whole) { panic("the region has a hole that wasn't found") }
+    Region { mesh: Frozen.of(whole), relief: none, bounds }
+  } catch reason {
     if not reason.is_real(grid, cells) { panic("the bottleneck that was found isn't one") }
     fail Refusal.no_covering(reason)
   }
-
-  if not peeling.confirm(mesh) { panic("the region has a hole that wasn't found") }
-  Region { mesh: Frozen.of(mesh), bounds }
 }
+
+fn region_with_holes(whole: Mesh) -> Region fails Bottleneck {
+  proved require whole.is_sound()
+  claim if succeeds {
+    result.grid() == whole.grid and result.cells() == whole.cells()
+  }
+
+  partners = matching.find(whole)
+  mesh = whole.divided(partners, matching.blocks(whole, partners))
+  bounds = extremes.from_base(mesh)
+  if not peeling.confirm(mesh) { panic("a block has a gap that isn't a ring's") }
+  relief = Frozen.of(Relief(whole, mesh))
+  Region { mesh: Frozen.of(mesh), relief, bounds }
+}
+
+// Whether the region is stored as one without holes is, with a height for each corner.
+pub spec fn Region.is_solid(self) -> Bool { not @mesh.is_divided and @relief is none }
 
 pub fn Region.grid(self) -> Grid { @mesh.grid }
 
@@ -115,7 +128,9 @@ pub fn Region.cells(self) -> List<Cell> { @mesh.cells() }
 
 // Whether a covering is one of this region's.
 pub spec fn Region.owns(self, covering: Covering) -> Bool {
-  identical(covering.mesh, @mesh) and @bounds.admit(@mesh, covering.heights)
+  identical(covering.mesh, @mesh)
+    and identical(covering.relief, @relief)
+    and @bounds.admit(@mesh, covering.heights)
 }
 
 // Whether a covering has exactly these tiles, whichever cell of each they call dark.
@@ -137,7 +152,7 @@ pub proof fn Region.owns_every_laying(self, tiles: [Tile]) {
     thurston.heights_describe(@mesh, surface, tiles)
 
     // This is the covering that the claim says exists.
-    laid = Covering { mesh: @mesh, heights: surface }
+    laid = Covering { mesh: @mesh, relief: @relief, heights: surface }
 
     // It has the region's border, and the caller's tiles.
     prove @owns(laid) and laid.is_made_of(tiles)
@@ -156,7 +171,7 @@ pub fn Region.lowest(self) -> Covering {
     if @owns(other) { result.is_below(other) }
   }
 
-  Covering { mesh: @mesh, heights: @bounds.lowest }
+  Covering { mesh: @mesh, relief: @relief, heights: @bounds.lowest }
 }
 
 // Returns the covering that no other is above at any point.
@@ -166,7 +181,7 @@ pub fn Region.highest(self) -> Covering {
     if @owns(other) { other.is_below(result) }
   }
 
-  Covering { mesh: @mesh, heights: @bounds.highest }
+  Covering { mesh: @mesh, relief: @relief, heights: @bounds.highest }
 }
 
 // Whether every way of laying tiles on the region has this one, which names its dark cell first.
@@ -221,7 +236,7 @@ pub fn Region.sample(self, seed: u64, max_sweeps: Size? = none) -> Sample {
   }
 
   coupling.Runs { low, high, sweeps } = coupling.couple(@mesh, @bounds, seed, max_sweeps)
-  covering = Covering { mesh: @mesh, heights: low }
+  covering = Covering { mesh: @mesh, relief: @relief, heights: low }
   if covering.heights != high { return :unmet(covering) }
 
   prove every start: Covering {
@@ -255,7 +270,7 @@ pub fn Region.covering(self, tiles: [Tile]) -> Covering fails BadTiles {
     if succeeds and @owns(other) and other.is_made_of(tiles) { other == result }
   }
 
-  Covering { mesh: @mesh, heights: laying.heights_of(@mesh, @bounds, tiles) }
+  Covering { mesh: @mesh, relief: @relief, heights: laying.heights_of(@mesh, @bounds, tiles) }
 }
 
 pub fn Covering.grid(self) -> Grid { @mesh.grid }
@@ -289,10 +304,14 @@ pub fn Covering.tile_at(self, cell: Cell) -> Tile? {
 
 // Returns the height of every corner, in reading order. Going clockwise around a dark cell, it
 // rises by 1 along each side that no tile lies across. The first corner of each piece is at 0.
-// Where the region is pinched, a point is listed once for each part that meets there, since they
-// can differ.
+// Where the region is pinched, or along a seam, a point is listed once for each part that meets
+// there, since they can differ.
 pub fn Covering.height_map(self) -> List<Corner> {
-  var corners = List.filled_by(@heights.size, node => @corner(node))
+  var corners = match @relief {
+    some(relief) => relief.corners(@heights)
+    none => List.filled_by(@heights.size, node => @corner(node))
+  }
+
   corners.sort_by(corner => (corner.point.y, corner.point.x))
   corners
 }
@@ -300,15 +319,18 @@ pub fn Covering.height_map(self) -> List<Corner> {
 // Returns a cell's part of the height map, in the order of Grid.corners, or none if the cell is
 // outside the region.
 pub fn Covering.corners_of(self, cell: Cell) -> List<Corner>? {
-  face = @mesh.faces[try @mesh.face_at(cell)]
-  face.corners[..@mesh.grid.side_count].map(node => @corner(node))
+  face = try @mesh.face_at(cell)
+  List.filled_by(@mesh.grid.side_count, corner => match @relief {
+    some(relief) => relief.corner_of(@heights, face, corner)
+    none => @corner(@mesh.faces[face].corners[corner])
+  })
 }
 
 fn Covering.corner(self, node: Size) -> Corner {
   Corner { point: @mesh.points[node], height: @heights[node] }
 }
 
-// Whether a flip is at an inner point, and moving that point's height would leave a covering.
+// Whether a flip names an inner point or a ring, and moving its height would leave a covering.
 pub spec fn Covering.allows(self, flip: Flip) -> Bool {
   flipping.is_possible(@mesh, @heights, flip)
 }
@@ -345,15 +367,19 @@ pub fn Covering.flip(edit self, flip: Flip) fails ImpossibleFlip {
   claim succeeds == (old self).allows(flip)
   claim if fails { identical(self, old self) }
   claim if succeeds { @heights == flipping.flipped(@mesh, old @heights, flip) }
-  claim every tile: Tile {
-    if not @grid().has_corner(tile.dark, flip.at) { @has(tile) == (old self).has(tile) }
+  claim every region: Region {
+    if region.owns(old self) and region.is_solid() {
+      every tile: Tile {
+        if not @grid().has_corner(tile.dark, flip.at) { @has(tile) == (old self).has(tile) }
+      }
+    }
   }
 
   if not flipping.try_flip(@mesh, edit @heights, flip) { fail ImpossibleFlip { flip } }
 }
 
-// Mixes the covering by random flips. Each sweep tries one flip at each inner point. No number of
-// sweeps makes the result exactly uniform, so for that use Region.sample.
+// Mixes the covering by random flips. Each sweep tries one flip at each inner point and each ring.
+// No number of sweeps makes the result exactly uniform, so for that use Region.sample.
 pub fn Covering.shuffle(edit self, edit rng: Rng, sweeps: Size) {
   claim @grid() == (old self).grid() and @cells() == (old self).cells()
   claim every region: Region {

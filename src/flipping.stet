@@ -4,8 +4,9 @@ import ./grid { Point, Tile }
 import ./heights { Direction }
 import ./mesh { Mesh }
 
-// Turns the two dominoes or three lozenges that surround a point. That raises or lowers the point's
-// height by 4 among squares and by 3 among triangles, and leaves every other height alone.
+// Turns a tight loop: the two dominoes or three lozenges around a point, or a ring of tiles around
+// a hole. It's named by the first point inside the loop, in reading order. It raises or lowers its
+// own piece's heights inside the loop, by 4 among squares and by 3 among triangles, and no others.
 pub data Flip { at: Point, direction: Direction }
 
 // Returns the flip that undoes this one.
@@ -23,7 +24,7 @@ pub spec fn flipped(mesh: Mesh, surface: [Int], flip: Flip) -> [Int] {
   heights.moved(mesh, surface, node, flip.direction)
 }
 
-// A flip is possible if it's at an inner point, and leaves the heights of a covering.
+// A flip is possible if it's at an inner node, and leaves the heights of a covering.
 pub spec fn is_possible(mesh: Mesh, surface: [Int], flip: Flip) -> Bool {
   node_at(mesh, flip.at) is not none and heights.fit(mesh, flipped(mesh, surface, flip))
 }
@@ -97,6 +98,6 @@ pub proof fn node_is_found(mesh: Mesh, node: Int) {
 // A cell's tile depends only on the heights at its corners.
 pub proof fn other_tiles_stay(mesh: Mesh, surface: [Int], flip: Flip, face: Int) {
   require heights.fit(mesh, surface), is_possible(mesh, surface, flip), 0 <= face < mesh.faces.size
-  require not mesh.grid.has_corner(mesh.faces[face].cell, flip.at)
+  require not mesh.is_divided, not mesh.grid.has_corner(mesh.faces[face].cell, flip.at)
   claim heights.mate(mesh, flipped(mesh, surface, flip), face) == heights.mate(mesh, surface, face)
 }

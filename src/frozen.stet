@@ -68,7 +68,7 @@ pub fn areas(mesh: Mesh, bounds: Extremes) -> List<List<Tile>> {
 
   is_fixed = List.filled_by(mesh.faces.size, face => is_frozen(mesh, bounds, face))
   pieces = mesh.pieces((face, side) => {
-    is_fixed[face] and mesh.faces[face].across[side] is some(other) and is_fixed[other]
+    is_fixed[face] and mesh.beyond(mesh.faces[face], side) is some(other) and is_fixed[other]
   })
 
   var by_piece = Map<Size, List<Tile>>()

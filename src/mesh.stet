@@ -108,13 +108,19 @@ pub fn Mesh.ends(self, face: Int, side: Int) -> (Size, Size) {
 
 pub fn Mesh.shift(self, face: Int, side: Int) -> Int { @faces[face].shifts[side] }
 
+// Returns the face beyond a side, even if that's a wall between two blocks.
+pub fn Mesh.beyond(self, face: Face, side: Int) -> Size? {
+  if not @is_divided { return face.across[side] }
+  face.across[side] else @face_at(try @grid.neighbor(face.cell, side))
+}
+
 // Groups the faces that can reach each other by sides for which is_open(face, side) is true. Each
 // face is labeled with the first face of its group.
 pub fn Mesh.pieces(self, is_open: fn(Int, Int) -> Bool) -> List<Size> {
   var joined = UnionFind.new()
   for number, face in @faces {
     for side in 0..@grid.side_count {
-      if face.across[side] is some(other) and is_open(number, side) {
+      if @beyond(face, side) is some(other) and is_open(number, side) {
         _ = joined.union(number, other)
       }
     }

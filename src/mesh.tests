@@ -79,7 +79,9 @@ test "a hole's whole border is one inner node, at its first point" {
 
 test "a corridor that can only be covered in one way is walled off from its rooms" {
   mesh = divided("###..##\n#.#####\n###")
-  expect Set.of(mesh.pieces((_, _) => true)).size == 3
+  expect Set.of(mesh.faces.map(face => face.block)).size == 3
+  expect mesh.pieces((face, side) => mesh.faces[face].across[side] is not none)
+    == [0, 0, 0, 3, 3, 0, 0, 7, 7, 3, 3, 0, 0, 0]
   expect mesh.points[..mesh.links.size] == [Point { x: 1, y: 1 }, Point { x: 6, y: 1 }]
 }
 

@@ -1,4 +1,5 @@
-// Confirms that a mesh has no hole, in the form that a proof about its heights needs.
+// Confirms that a mesh has no hole, in the form that a proof about its heights needs. A divided
+// mesh has none, since each of its gaps has shrunk to a node.
 //
 // Each inner node gets a stem, which is a side that leads to it from the border or from an earlier
 // node. Given some tiles, following the stems gives every node a height. If there's no hole, the

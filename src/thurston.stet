@@ -1,4 +1,4 @@
-// Thurston's theorem: each way of laying tiles on a region without holes has a height map.
+// Thurston's theorem: each way of laying tiles on a region has a height for each node of its mesh.
 //
 // The package and its other proofs only deal in heights. This is what makes them about tiles. It
 // has no code, and peeling.stet explains the argument.

@@ -38,7 +38,7 @@ fn cover_many_rooms() {
 }
 
 // Its hole has 10^10 cells.
-fn refuse_a_long_wall() {
+fn turn_a_long_wall() {
   length = 100_000
   var cells = List<Cell>()
   for along in 0..=length {
@@ -47,12 +47,12 @@ fn refuse_a_long_wall() {
     }
   }
 
-  _ = Region(:squares, cells) catch :has_hole(cell) {
-    verify("a wall has a hole", cell == Cell { x: 1, y: 1 })
-    return
-  }
-
-  verify("the wall is refused", false)
+  region = Region(:squares, cells)
+  var covering = region.lowest()
+  [flip] = covering.flips() else panic("wrong: a wall has one flip")
+  verify("a wall's ring lifts every tile", covering.lifted_by(flip).size == 2 * length)
+  covering.flip(flip)
+  verify("a wall has two coverings", covering == region.highest())
 }
 
 // The first hall has a dark cell to spare, but its passage leaves from a light one.
@@ -90,7 +90,7 @@ fn main() {
   cover_a_million_squares()
   cover_a_long_staircase()
   cover_many_rooms()
-  refuse_a_long_wall()
+  turn_a_long_wall()
   refuse_two_halls()
   fill_a_hexagon()
   sample_a_diamond()

@@ -17,7 +17,8 @@ fn check_accepted(region: Region, tiles: [Tile]) {
   expect walker == covering
 }
 
-test "a region that's made of tiles is refused only for a real hole" (grid: Grid, seed: u64) {
+test "a region that's made of tiles is never refused" (grid: Grid, seed: u64) {
+  may_have_holes = each(false, true)
   var rng = random.new(seed), tiles = List<Tile>(), cells = List<Cell>()
   for _ in 0..150 {
     // A step of two cells sometimes starts a new piece, or one that touches at a corner.
@@ -27,15 +28,9 @@ test "a region that's made of tiles is refused only for a real hole" (grid: Grid
     if cells.has(first) or cells.has(second) { continue }
 
     grown = cells + [first, second]
-    holes = model.enclosed(grid, grown)
-    region = Region(grid, grown) catch refusal {
-      expect refusal is :has_hole(cell) and holes.has(cell)
-      continue
-    }
-
-    expect holes.is_empty()
+    if not may_have_holes and not model.enclosed(grid, grown).is_empty() { continue }
     cells = grown
     tiles.push(Tile(first, second))
-    check_accepted(region, tiles)
+    check_accepted(Region(grid, cells), tiles)
   }
 }

@@ -4,41 +4,31 @@ import tilings { Cell, Grid, Region, Tile }
 import ./model { Sketch }
 
 fn check_verdict(grid: Grid, cells: [Cell]) {
-  holes = model.enclosed(grid, cells)
-  region = Region(grid, cells) catch refusal {
-    match refusal {
-      :has_hole(cell) => expect holes.has(cell) and not model.coverings(grid, cells).is_empty()
-      :no_covering(reason) => {
-        expect model.coverings(grid, cells).is_empty()
-        expect Set.of(reason.cells).size > reason.neighbors.size
-        expect Set.of(cells).has_all(Set.of(reason.cells + reason.neighbors))
-        reached = reason.cells.flat_map(cell => model.neighbors(grid, cell))
-        expect reached.all(cell => reason.neighbors.has(cell) or not cells.has(cell))
-      }
-    }
-
+  region = Region(grid, cells) catch :no_covering(reason) {
+    expect model.coverings(grid, cells).is_empty()
+    expect Set.of(reason.cells).size > reason.neighbors.size
+    expect Set.of(cells).has_all(Set.of(reason.cells + reason.neighbors))
+    reached = reason.cells.flat_map(cell => model.neighbors(grid, cell))
+    expect reached.all(cell => reason.neighbors.has(cell) or not cells.has(cell))
     return
   }
 
-  expect holes.is_empty() and region.cells() == cells and region.grid() == grid
+  expect region.cells() == cells and region.grid() == grid
   expect model.covers(grid, cells, region.lowest().tiles())
   expect model.covers(grid, cells, region.highest().tiles())
 }
 
-test "every region in a small box is covered, unless it can't be or has a hole" {
+test "every region in a small box is covered, unless it can't be" {
   grid = each(Grid.all)
   for bits in 0..1 << 12 { check_verdict(grid, model.subset(4, 3, bits)) }
 }
 
-test "a larger region is covered, unless it can't be or has a hole" (sketch: Sketch) {
+test "a larger region is covered, unless it can't be" (sketch: Sketch) {
   check_verdict(sketch.grid, sketch.cells())
 }
 
 // Most regions that can't be covered just have too much of one color, which is easy to see.
-test "a region with even colors is covered, unless it can't be or has a hole" (
-  grid: Grid,
-  seed: u64,
-) {
+test "a region with even colors is covered, unless it can't be" (grid: Grid, seed: u64) {
   var rng = random.new(seed)
   box = model.random_box(edit rng)
   for count in 6..15 {
@@ -59,7 +49,6 @@ test "a refusal says where the trouble is" {
     == "no covering exists: some cells, from (1, 0) on, outnumber their neighbors 32 to 30"
   expect refusal_text(shapes.drawn(".#..#.\n######"))
     == "no covering exists: some cells, from (1, 0) on, outnumber their neighbors 2 to 1"
-  expect refusal_text(shapes.drawn("###\n#.#\n###")) == "the region has a hole at (1, 1)"
 }
 
 test "the empty region has one covering, with no tiles" {
@@ -76,8 +65,14 @@ test "a region may be anywhere, and its pieces any distance apart" {
   expect covering.tile_at(right.light) == right and covering.tile_at(Cell { x: 0, y: 0 }) is none
 }
 
-test "a ring is refused for its hole, though it could be covered" {
-  expect Region(:squares, shapes.drawn("###\n#.#\n###")) fails :has_hole(Cell { x: 1, y: 1 })
+test "every chessboard that lacks one dark and one light cell is covered" {
+  board = shapes.rectangle(8, 8)
+  for dark in board.filter(model.is_dark) {
+    for light in board.filter(cell => not model.is_dark(cell)) {
+      cells = board.filter(cell => cell != dark and cell != light)
+      expect model.covers(:squares, cells, Region(:squares, cells).lowest().tiles())
+    }
+  }
 }
 
 test "a floor with pillars and even colors may have a bottleneck" {

@@ -1,0 +1,74 @@
+// Compares the flips and heights of regions that have holes with the model's loops.
+import tilings { Cell, Corner, Covering, Direction, Flip, Grid, ImpossibleFlip, Point, Region }
+import ./flips { explore }
+import ./loops { Loop }
+import ./model
+
+fn corners(covering: Covering, cell: Cell) -> List<Corner> {
+  covering.corners_of(cell) else panic("the cell is in the region")
+}
+
+fn check_turn(start: Covering, turn: Loop) {
+  (grid, cells, flip) = (start.grid(), start.cells(), turn.flip())
+  lifted = turn.tiles(1)
+  expect start.lifted_by(flip) == start.tiles().filter(tile => lifted.has(tile))
+
+  var covering = copy start
+  covering.flip(flip)
+  expect Set.of(covering.tiles()) == Set.of(start.tiles()).difference(lifted).union(turn.tiles(-1))
+  expect model.covers(grid, cells, covering.tiles())
+
+  piece = loops.piece_of(grid, cells, turn.cells[0])
+  rise = if flip.direction is :up { grid.side_count } else { -grid.side_count }
+  inside = Set.of(start.height_map().map(each => each.point).filter(at => turn.has_inside(at)))
+  for cell in cells {
+    expect corners(covering, cell) == corners(start, cell).map(corner => {
+      moves = piece.has(cell) and inside.has(corner.point)
+      Corner { ..corner, height: corner.height + Int(moves) * rise }
+    })
+  }
+
+  covering.flip(flip.reversed())
+  expect covering == start
+}
+
+test "the flips are the tight loops, and each moves what's inside it" (
+  grid: Grid,
+  seed: u64,
+  pick: u8,
+) {
+  cells = loops.holed(grid, seed)
+  all = model.coverings(grid, cells)
+  tiles = all[Int(pick) % all.size].keys()
+  start = Region(grid, cells).covering(tiles)
+  tight = loops.tight_loops(grid, tiles, Set.of(all.flat_map(each => each.keys())))
+  flips = tight.map(each => each.flip()).sorted_by(flip => (flip.at.y, flip.at.x))
+  expect start.flips() == flips
+  for turn in tight { check_turn(start, turn) }
+
+  var covering = copy start
+  for cell in model.surroundings(model.surroundings(cells)) {
+    for direction in Direction.all {
+      flip = Flip { at: Point { x: cell.x, y: cell.y }, direction }
+      if flips.has(flip) { continue }
+      expect covering.flip(flip) fails ImpossibleFlip { flip }
+      expect covering.lifted_by(flip) fails ImpossibleFlip { flip }
+      expect covering == start
+    }
+  }
+}
+
+test "flips lead to every covering, and each lies between the extremes" (grid: Grid, seed: u64) {
+  cells = loops.holed(grid, seed)
+  region = Region(grid, cells)
+  (reached, expected) = (explore(region.lowest()), model.coverings(grid, cells))
+  expect reached.size == expected.size
+
+  (low, high) = (region.lowest().height_map(), region.highest().height_map())
+  for covering in reached {
+    expect expected.has(Set.of(covering.tiles())) and region.covering(covering.tiles()) == covering
+    for i, corner in covering.height_map() {
+      expect low[i].point == corner.point and low[i].height <= corner.height <= high[i].height
+    }
+  }
+}
