@@ -22,6 +22,11 @@ pub fn holed(grid: Grid, seed: u64) -> List<Cell> {
   }
 }
 
+// Returns a region with holes or without. A test that calls this is run with each.
+pub fn each_floor(grid: Grid, seed: u64) -> List<Cell> {
+  if each(false, true) { holed(grid, seed) } else { model.patch(grid, seed) }
+}
+
 // A room that lacks a few cells of each color.
 fn pierced(grid: Grid, edit rng: random.Rng) -> List<Cell> {
   room = if grid is :squares { shapes.rectangle(6, 6) } else { shapes.hexagon(3, 3, 3) }

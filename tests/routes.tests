@@ -1,6 +1,7 @@
 import shapes
 import tilings { Covering, DifferentRegions, Grid, Region, Tile }
 import ./flips { explore }
+import ./loops
 import ./model
 
 // Counts the flips to each covering by a breadth-first search.
@@ -35,7 +36,7 @@ fn check_routes(region: Region, pick: u16) {
 }
 
 test "a flip sequence arrives, by a shortest way" (grid: Grid, seed: u64, pick: u16) {
-  check_routes(Region(grid, model.patch(grid, seed)), pick)
+  check_routes(Region(grid, loops.each_floor(grid, seed)), pick)
 }
 
 test "a flip sequence on a hexagon arrives, by a shortest way" (pick: u16) {

@@ -2,7 +2,9 @@ import random
 import shapes
 import tilings { Covering, Grid, Region, Tile }
 import ./flips { explore }
+import ./loops
 import ./model
+import ./pillars { block, frame, less }
 import ./shuffling { chi_squared, expect_fair_and_independent, rooms }
 
 fn uniform(region: Region, seed: u64) -> Covering {
@@ -26,7 +28,7 @@ test "a sample is labeled uniform exactly when every covering leads to it" (
   seed: u64,
   limit: u8,
 ) {
-  region = Region(grid, model.patch(grid, seed))
+  region = Region(grid, loops.each_floor(grid, seed))
   sweeps = Int(limit) % 40
   ends = explore(region.lowest()).map(start => replayed(start, seed, sweeps))
   match region.sample(seed, sweeps) {
@@ -60,12 +62,21 @@ test "all coverings are drawn equally often" {
     (Grid.squares, shapes.rectangle(4, 4), 36, 66.6),
     (Grid.squares, shapes.drawn("###..\n###..\n...##\n...##"), 6, 20.5),
     (Grid.triangles, shapes.hexagon(2, 2, 2), 20, 43.8),
+    (Grid.squares, shapes.drawn("###\n#.#\n###"), 2, 10.8),
+    (Grid.squares, frame(0, 0, 10) + frame(3, 3, 4) + block(1, 4, 1) + block(2, 4, 1), 4, 16.3),
   )
 
   region = Region(grid, cells)
   var counts = Map<List<Tile>, Int>()
   for seed in 0..4000 { counts.increment(uniform(region, u64(seed)).tiles()) }
   expect counts.size == outcomes and chi_squared(counts, outcomes) < bound
+}
+
+test "all 1,444 coverings around a pillar are drawn equally often" {
+  region = Region(:squares, less(block(0, 0, 6), block(2, 2, 2)))
+  var counts = Map<List<Tile>, Int>()
+  for seed in 0..30_000 { counts.increment(uniform(region, u64(seed)).tiles()) }
+  expect counts.size == 1444 and chi_squared(counts, 1444) < 1615.0
 }
 
 test "a large region's sample is where hundreds of sweeps lead" (seed: u64) {

@@ -1,6 +1,7 @@
 import random
 import shapes
 import tilings { Covering, Flip, Grid, Region, Tile }
+import ./loops
 import ./model
 
 // Pearson's statistic for the counts, against equal shares for this many outcomes.
@@ -12,7 +13,7 @@ pub fn chi_squared(counts: Map<List<Tile>, Int>, outcomes: Int) -> F64 {
 }
 
 test "every cell is covered once after every sweep" (grid: Grid, seed: u64) {
-  cells = model.patch(grid, seed)
+  cells = loops.each_floor(grid, seed)
   var covering = Region(grid, cells).lowest(), rng = random.new(seed)
   for _ in 0..20 {
     covering.shuffle(edit rng, 1)
@@ -20,8 +21,8 @@ test "every cell is covered once after every sweep" (grid: Grid, seed: u64) {
   }
 }
 
-// Shuffles a hexagon one flip at a time. Each inner point in turn reads the next random bit, and
-// each sweep starts on a new number.
+// Shuffles a floor one flip at a time. Each inner point or ring in turn reads the next random bit,
+// and each sweep starts on a new number.
 fn shuffled_by_hand(region: Region, seed: u64, sweeps: Size) -> Covering {
   var covering = region.lowest(), rng = random.new(seed), bits: u64 = 0
   inner = Set.of(covering.flips_to(region.highest()).map(flip => flip.at)).keys()
@@ -43,6 +44,14 @@ test "the same random numbers give the same shuffle, however it's split up" (see
   whole.shuffle(edit first, 30)
   for sweeps in [10, 0, 20] { split.shuffle(edit second, sweeps) }
   expect whole == split and whole == shuffled_by_hand(region, seed, 30)
+}
+
+test "a sweep tries each ring in its turn, with a coin of its own" (seed: u64) {
+  pillars = shapes.drawn("\n\n..#.....##\n........##\n\n\n\n\n\n..#")
+  region = Region(:squares, shapes.rectangle(12, 12).filter(cell => not pillars.has(cell)))
+  var covering = region.lowest(), rng = random.new(seed)
+  covering.shuffle(edit rng, 100)
+  expect covering == shuffled_by_hand(region, seed, 100)
 }
 
 // About three seeds in a million do this.
