@@ -82,6 +82,8 @@ pub fn from_base(mesh: Mesh) -> Extremes {
 
 fn distances_from_border(mesh: Mesh, sides: Network, lengths: [u32]) -> List<Int> {
   border = List.filled_by(mesh.points.size - mesh.links.size, at => mesh.links.size + at)
+
+  // allow(slow-guard): it reads the border once, and the search reads the whole mesh.
   paths = sides.shortest_paths(border, lengths)
   List.filled_by(mesh.points.size, node => {
     paths.cost(node) else panic("a path leads to every node from the border")

@@ -16,7 +16,7 @@ test "a hole rises by one flip in a thin frame, and by two in a thick one" {
     each(("###\n#.#\n###", 4), ("######\n######\n##..##\n##..##\n######\n######", 8))
   mesh = divided(picture)
   Extremes { lowest, highest } = from_base(mesh)
-  ring = mesh.links.find_where(links => links.size > 2) else panic("there is a ring")
+  ring = mesh.links.find_where(links => links is :many(_)) else panic("there is a ring")
   expect highest[ring] - lowest[ring] == rise
   expect not Extremes { lowest: highest, highest }.check(mesh)
   expect not Extremes { lowest, highest: lowest }.check(mesh)

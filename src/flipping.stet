@@ -69,7 +69,7 @@ pub fn lifted(mesh: Mesh, surface: [Int], flip: Flip) -> List<Tile>? {
   node = try mesh.inner_node_at(flip.at)
   proof heights.may_flip_if_it_fits(mesh, surface, node, flip.direction)
   if not heights.can_flip(mesh, surface, node, flip.direction) { return none }
-  mesh.links[node].map(link => heights.tile_on(mesh, surface, link.face))
+  mesh.links[node].items().map(link => heights.tile_on(mesh, surface, link.face))
 }
 
 // Whether a tile is there before a flip, and not after it.

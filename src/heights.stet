@@ -68,20 +68,18 @@ pub inline fn can_flip(mesh: Mesh, heights: [Int], node: Int, direction: Directi
 
   needed = heights[node] + direction.sign() * (mesh.grid.side_count - 1)
   way = Int(direction)
-
-  // A point has two links or three. A loop over so few makes a sweep up to half as slow again.
   match mesh.links[node] {
-    [a, b] => (a.height(heights, way) == needed) & (b.height(heights, way) == needed)
-    [a, b, c] => (a.height(heights, way) == needed)
+    :two([a, b]) => (a.height(heights, way) == needed) & (b.height(heights, way) == needed)
+    :three([a, b, c]) => (a.height(heights, way) == needed)
       & (b.height(heights, way) == needed)
       & (c.height(heights, way) == needed)
-    else => mesh.links[node].all(link => link.height(heights, way) == needed)
+    :many(links) => links.all(link => link.height(heights, way) == needed)
   }
 }
 
 pub spec fn may_flip(mesh: Mesh, heights: [Int], node: Int, direction: Direction) -> Bool {
   drop = mesh.grid.side_count - 1
-  0 <= node < min(mesh.links.size, heights.size) and every link in mesh.links[node] {
+  0 <= node < min(mesh.links.size, heights.size) and every link in mesh.links[node].items() {
     match direction {
       :up => heights.get(link.nodes[before]) is some(source)
         and source + link.offsets[before] - drop == heights[node]

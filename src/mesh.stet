@@ -28,6 +28,26 @@ pub data Face {
 // node leads to, and then the one that leads to the node. Sweeps read these, so they're kept small.
 pub data Link { face: u32, nodes: [u32; 2], offsets: [i8; 2] }
 
+// An inner node's links, in the order of their faces. A point has two among squares and three among
+// triangles, and a ring has more. Keeping a point's in a list too would make flips far slower.
+pub type Links = two([Link; 2]) | three([Link; 3]) | many(List<Link>)
+
+fn Links.new(items: [Link]) -> Links {
+  match items {
+    [a, b] => :two([a, b])
+    [a, b, c] => :three([a, b, c])
+    else => :many(items)
+  }
+}
+
+pub inline fn Links.items(self) -> [Link] {
+  match self {
+    :two(items) => items[..]
+    :three(items) => items[..]
+    :many(items) => items[..]
+  }
+}
+
 pub const after = 0
 pub const before = 1
 
@@ -42,8 +62,8 @@ pub type Mesh {
   pub readonly faces: List<Face>,
   // Where each node is. The inner nodes come first, and then the border's, each in reading order.
   pub readonly points: List<Point>,
-  // Each inner node's links, in the order of their faces.
-  pub readonly links: List<List<Link>>,
+  // This has an entry for each inner node.
+  pub readonly links: List<Links>,
   face_numbers: Map<Cell, Size>,
   pub readonly is_divided: Bool = false,
 }
@@ -211,7 +231,7 @@ fn find_nodes(grid: Grid, faces: [Face], first_slots: [Size]) -> List<Node> {
 }
 
 // Every side at an inner node belongs to one dark face, so those are the only ones to visit.
-fn link_nodes(grid: Grid, faces: [Face], inner_count: Size) -> List<List<Link>> {
+fn link_nodes(grid: Grid, faces: [Face], inner_count: Size) -> List<Links> {
   var links = List.filled(inner_count, List<Link>())
   for number, face in faces {
     if not face.cell.is_dark() { continue }
@@ -228,5 +248,5 @@ fn link_nodes(grid: Grid, faces: [Face], inner_count: Size) -> List<List<Link>> 
     }
   }
 
-  links
+  links.map(items => Links.new(items))
 }

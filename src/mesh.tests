@@ -14,8 +14,8 @@ test "the middle of a block is linked to all the nodes around it" {
 
   mesh = Mesh(grid, cells)
   expect mesh.links.size == 1 and mesh.points[0] == Point { x: around / 2 - 1, y: 1 }
-  sources = Set.of(mesh.links[0].map(link => link.nodes[before]))
-  targets = Set.of(mesh.links[0].map(link => link.nodes[after]))
+  sources = Set.of(mesh.links[0].items().map(link => link.nodes[before]))
+  targets = Set.of(mesh.links[0].items().map(link => link.nodes[after]))
   expect sources.size == around / 2 and targets.size == around / 2 and not sources.has_any(targets)
 }
 
@@ -38,6 +38,7 @@ test "each corner's node is at that corner" (grid: Grid, marks: [Bool; 20]) {
 test "the check notices a mesh that was built wrongly" {
   var mesh = Mesh(:squares, shapes.rectangle(2, 2))
   expect mesh.check_sides() and mesh.check_links()
+  var links = copy mesh.links[0].items()
   match each(0..9) {
     0 => mesh.faces[0].across[1] = none
     1 => mesh.faces[0].across[1] = 2
@@ -46,10 +47,11 @@ test "the check notices a mesh that was built wrongly" {
     4 => mesh.points[0] = Point { x: 1, y: -1 }
     5 => mesh.faces[0].shifts = [1, 0, 0, 0]
     6 => mesh.faces[1].shifts = [1, 0, -1, 0]
-    7 => mesh.links[0][0].offsets[after] = 1
-    else => mesh.links[0][1].nodes[before] = 1
+    7 => links[0].offsets[after] = 1
+    else => links[1].nodes[before] = 1
   }
 
+  mesh.links[0] = Links.new(links)
   expect not mesh.check_sides() or not mesh.check_links()
 }
 
@@ -74,7 +76,7 @@ pub fn divided(picture: Str) -> Mesh {
 test "a hole's whole border is one inner node, at its first point" {
   mesh = divided("###\n#.#\n###")
   expect mesh.points == [Point { x: 1, y: 1 }, Point { x: 0, y: 0 }] and mesh.links.size == 1
-  expect mesh.links[0].map(link => link.face) == [0, 2, 5, 7]
+  expect mesh.links[0].items().map(link => link.face) == [0, 2, 5, 7]
 }
 
 test "a corridor that can only be covered in one way is walled off from its rooms" {

@@ -66,7 +66,7 @@ pub fn find(mesh: Mesh, start: [Int], goal: [Int]) -> List<Flip> {
 
     // The node can't go further until its neighbors have flipped, and they will queue it again.
     for way in [after, before] {
-      for link in mesh.links[node] {
+      for link in mesh.links[node].items() {
         other: Size = link.nodes[way]
         if mesh.is_inner(other) and not replace(edit is_queued[other], true) {
           queue.push_back(other)

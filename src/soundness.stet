@@ -16,7 +16,7 @@ pub spec fn Mesh.is_sound(self) -> Bool {
       every side in 0..@grid.side_count { @is_sound_side(face, side) }
     })
     and every node in 0..@links.size {
-      every link in @links[node] { @is_sound_link(node, link) }
+      every link in @links[node].items() { @is_sound_link(node, link) }
     }
 }
 
@@ -113,11 +113,11 @@ pub fn Mesh.is_sound_side(self, face: Int, side: Int) -> Bool {
 
   other = @faces[face].across[side] else return from == to or not (@is_inner(from) or @is_inner(to))
   if @is_inner(from) and from == to { return false }
-  if @is_inner(from) and not lists(@links[from], after, to, shift) { return false }
-  if @is_inner(to) and not lists(@links[to], before, from, -shift) { return false }
+  if @is_inner(from) and not lists(@links[from].items(), after, to, shift) { return false }
+  if @is_inner(to) and not lists(@links[to].items(), before, from, -shift) { return false }
   if @is_inner(to)
       and @faces[face].cell.is_dark()
-      and not @links[to].any(link => link.face == face) {
+      and not @links[to].items().any(link => link.face == face) {
     return false
   }
 
@@ -175,12 +175,12 @@ fn Mesh.check_order(self) -> Bool {
 fn Mesh.check_links(self) -> Bool {
   claim if result {
     @links.size <= @points.size and every node in 0..@links.size {
-      every link in @links[node] { @is_sound_link(node, link) }
+      every link in @links[node].items() { @is_sound_link(node, link) }
     }
   }
 
   for node, links in @links {
-    for link in links {
+    for link in links.items() {
       if link.nodes[before] == node or link.nodes[after] == node { return false }
       if not @faces[link.face].cell.is_dark() { return false }
       if not @face_has_side(link.face, link.nodes[before], node, -Int(link.offsets[before])) {

@@ -31,7 +31,8 @@ proof fn none_is_higher(mesh: Mesh, top: [Int], surface: [Int], node: Int) {
 
   if mesh.is_inner(node) {
     heights.links_are_sides(mesh, surface, node)
-    if mesh.links[node].first_where(each => top[each.nodes[before]] < top[node]) is some(link) {
+    if mesh.links[node].items().first_where(each => top[each.nodes[before]] < top[node])
+        is some(link) {
       none_is_higher(mesh, top, surface, link.nodes[before])
     }
   }
@@ -47,7 +48,7 @@ proof fn none_is_lower(mesh: Mesh, bottom: [Int], surface: [Int], node: Int) {
 
   if mesh.is_inner(node) {
     heights.links_are_sides(mesh, surface, node)
-    if mesh.links[node].first_where(each => bottom[each.nodes[after]] > bottom[node])
+    if mesh.links[node].items().first_where(each => bottom[each.nodes[after]] > bottom[node])
         is some(link) {
       none_is_lower(mesh, bottom, surface, link.nodes[after])
     }

@@ -156,7 +156,7 @@ pub spec fn is_step(mesh: Mesh, heights: [Int], from: Int, to: Int, shift: Int) 
 
 pub proof fn links_are_sides(mesh: Mesh, heights: [Int], node: Int) {
   require fit(mesh, heights), 0 <= node < mesh.links.size
-  claim every link in mesh.links[node] {
+  claim every link in mesh.links[node].items() {
     is_step(mesh, heights, link.nodes[before], node, -Int(link.offsets[before]))
       and is_step(mesh, heights, node, link.nodes[after], link.offsets[after])
   }
