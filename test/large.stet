@@ -55,6 +55,50 @@ fn turn_a_long_wall() {
   verify("a wall has two coverings", covering == region.highest())
 }
 
+// Returns a hall of 300 by 300 that has a hundred pillars. pillar draws each, given its number.
+fn hall(pillar: fn(Int) -> Text) -> List<Cell> {
+  var gaps = Set<Cell>()
+  for number in 0..100 {
+    (left, top) = (30 * (number / 10) + 14, 30 * (number % 10) + 14)
+    gaps.extend(shapes.drawn(pillar(number))
+      .map(cell => Cell { x: left + cell.x, y: top + cell.y }))
+  }
+
+  shapes.rectangle(300, 300).filter(cell => not gaps.has(cell))
+}
+
+const left_pillars: List<Text> = ["#", "##", "##\n.#", "##\n##", "###\n.#"]
+const right_pillars: List<Text> = [".#", "##", "##\n#", "##\n##", ".###\n..#"]
+
+// The pillars on the left take more dark cells, and those on the right more light ones, so the
+// difference has to be carried across the hall.
+fn cover_a_hall_with_pillars() {
+  cells = hall(number => {
+    (if number < 50 { left_pillars } else { right_pillars })[number % 5]
+  })
+
+  start = Clock.monotonic()
+  region = Region(:squares, cells)
+  verify("a hall with pillars is covered in time", Clock.monotonic() - start < 10s)
+
+  var covering = region.lowest()
+  for flip in covering.flips_to(region.highest()) { covering.flip(flip) }
+  verify("flips lead across it", region.covering(covering.tiles()) == region.highest())
+}
+
+// Its colors are even, but two cells in its top left corner have only one neighbor between them.
+fn refuse_a_hall_with_pillars() {
+  gaps = shapes.drawn("...#..#.#.#\n#.#")
+  cells = hall(_ => "##").filter(cell => not gaps.has(cell))
+  start = Clock.monotonic()
+  _ = Region(:squares, cells) catch :no_covering(_) {
+    verify("a hall with pillars is refused in time", Clock.monotonic() - start < 10s)
+    return
+  }
+
+  verify("the hall is refused", false)
+}
+
 // The first hall has a dark cell to spare, but its passage leaves from a light one.
 fn refuse_two_halls() {
   cells = shapes.rectangle(604, 301).filter(cell => not 301 <= cell.x <= 302 or cell.y == 1)
@@ -91,6 +135,8 @@ fn main() {
   cover_a_long_staircase()
   cover_many_rooms()
   turn_a_long_wall()
+  cover_a_hall_with_pillars()
+  refuse_a_hall_with_pillars()
   refuse_two_halls()
   fill_a_hexagon()
   sample_a_diamond()
