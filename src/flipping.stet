@@ -69,7 +69,14 @@ pub fn lifted(mesh: Mesh, surface: [Int], flip: Flip) -> List<Tile>? {
   node = try mesh.inner_node_at(flip.at)
   proof heights.may_flip_if_it_fits(mesh, surface, node, flip.direction)
   if not heights.can_flip(mesh, surface, node, flip.direction) { return none }
-  mesh.links[node].items().map(link => heights.tile_on(mesh, surface, link.face))
+  found = mesh.links[node].items().map(link => heights.tile_on(mesh, surface, link.face))
+  proof heights.every_face_has_a_mate(mesh, surface)
+  proof node_is_found(mesh, node)
+  prove every tile: Tile { found.has(tile) == lifts(mesh, surface, flip, tile) } by {
+    lifts_its_links(mesh, surface, flip, node, tile)
+  }
+
+  found
 }
 
 // Whether a tile is there before a flip, and not after it.
@@ -100,4 +107,18 @@ pub proof fn other_tiles_stay(mesh: Mesh, surface: [Int], flip: Flip, face: Int)
   require heights.fit(mesh, surface), is_possible(mesh, surface, flip), 0 <= face < mesh.faces.size
   require not mesh.is_divided, not mesh.grid.has_corner(mesh.faces[face].cell, flip.at)
   claim heights.mate(mesh, flipped(mesh, surface, flip), face) == heights.mate(mesh, surface, face)
+}
+
+proof fn lifts_its_links(mesh: Mesh, surface: [Int], flip: Flip, node: Int, tile: Tile) {
+  require heights.fit(mesh, surface), node_at(mesh, flip.at) == node
+  require heights.may_flip(mesh, surface, node, flip.direction)
+  claim lifts(mesh, surface, flip, tile)
+    == (heights.has_tile(mesh, surface, tile, mesh.faces.size)
+      and any link in mesh.links[node].items() { mesh.face_at(tile.dark) == Int(link.face) })
+
+  if mesh.face_at(tile.dark) is some(face) and tile.dark.is_dark() {
+    heights.flip_changes_mates(mesh, surface, node, flip.direction, face)
+    prove heights.is_at(mesh, face, node)
+      == any link in mesh.links[node].items() { link.face == face }
+  }
 }

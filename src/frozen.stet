@@ -9,8 +9,9 @@ part proofs/frozen
 import ./extremes { Extremes }
 import ./grid { Tile }
 import ./heights
-import ./mesh { Mesh, one_side_leads_to }
+import ./mesh { Mesh }
 import ./peeling
+import ./ranking
 import ./thurston
 
 fn is_frozen(mesh: Mesh, bounds: Extremes, face: Int) -> Bool {

@@ -7,7 +7,7 @@
 part proofs/heights
 
 import ./grid { Cell, Point, Tile }
-import ./mesh { Mesh, after, before }
+import ./mesh { Mesh, after, before, one_side_leads_to }
 
 pub data Corner { point: Point, height: Int }
 

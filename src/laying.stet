@@ -106,7 +106,10 @@ fn spread(mesh: Mesh, tiles: [Tile], partners: [Size], other: [Int]) -> List<Int
   }
 
   // Each inner node is on a side, and so is a corner of some face.
-  prove every node in 0..found.size { is_known[node] }
+  prove every node in 0..found.size { is_known[node] } by {
+    if mesh.is_inner(node) { prove mesh.is_sound_link(node, mesh.links[node].items()[0]) }
+  }
+
   found
 }
 

@@ -150,7 +150,7 @@ pub fn Mesh.pieces(self, is_open: fn(Int, Int) -> Bool) -> List<Size> {
 }
 
 fn unnumbered_face(grid: Grid, cell: Cell, face_numbers: Map<Cell, Size>) -> Face {
-  claim result.cell == cell and sees_neighbors(grid, result, face_numbers)
+  claim result.cell == cell and result.block == 0 and sees_neighbors(grid, result, face_numbers)
 
   var across: [Size?; 4] = [none; 4]
   for side in 0..grid.side_count {
@@ -175,7 +175,9 @@ fn number_corners(
   take nodes: List<Node>,
 ) -> (List<Point>, Size) {
   claim every number, face in faces {
-    face.cell == (old faces)[number].cell and face.across == (old faces)[number].across
+    face.cell == (old faces)[number].cell
+      and face.across == (old faces)[number].across
+      and face.block == (old faces)[number].block
   }
 
   nodes.sort_by(node => (node.is_on_border, node.point.y, node.point.x))

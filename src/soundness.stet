@@ -16,7 +16,8 @@ pub spec fn Mesh.is_sound(self) -> Bool {
       every side in 0..@grid.side_count { @is_sound_side(face, side) }
     })
     and every node in 0..@links.size {
-      every link in @links[node].items() { @is_sound_link(node, link) }
+      @links[node].items().size > 0
+        and every link in @links[node].items() { @is_sound_link(node, link) }
     }
 }
 
@@ -175,11 +176,13 @@ fn Mesh.check_order(self) -> Bool {
 fn Mesh.check_links(self) -> Bool {
   claim if result {
     @links.size <= @points.size and every node in 0..@links.size {
-      every link in @links[node].items() { @is_sound_link(node, link) }
+      @links[node].items().size > 0
+        and every link in @links[node].items() { @is_sound_link(node, link) }
     }
   }
 
   for node, links in @links {
+    if links.items().is_empty() { return false }
     for link in links.items() {
       if link.nodes[before] == node or link.nodes[after] == node { return false }
       if not @faces[link.face].cell.is_dark() { return false }
@@ -219,6 +222,18 @@ pub proof fn one_side_leads_to(mesh: Mesh, face: Int, other: Int) {
   }
 
   mesh.grid.one_neighbor_is(mesh.faces[face].cell, mesh.faces[other].cell)
+}
+
+pub proof fn blocks_are_in_order(mesh: Mesh, face: Int, other: Int) {
+  require mesh.is_sound(), 0 <= face < mesh.faces.size, 0 <= other < mesh.faces.size
+  require mesh.grid.touches(mesh.faces[face].cell, mesh.faces[other].cell)
+  claim if mesh.faces[face].cell.is_dark() { mesh.faces[other].block <= mesh.faces[face].block }
+
+  mesh.grid.one_neighbor_is(mesh.faces[face].cell, mesh.faces[other].cell)
+  prove mesh.is_open_or_walled(
+    face,
+    mesh.grid.side_toward(mesh.faces[face].cell, mesh.faces[other].cell),
+  )
 }
 
 pub proof fn cells_are_faces(mesh: Mesh) {

@@ -8,6 +8,7 @@ import ./grid { Cell, Tile }
 import ./heights
 import ./mesh { Mesh, one_side_leads_to }
 import ./peeling { Peeling }
+import ./walls
 
 // Whether one of the tiles lies across a side.
 pub spec fn is_laid_across(mesh: Mesh, tiles: [Tile], face: Int, side: Int) -> Bool {
@@ -45,8 +46,9 @@ pub spec fn laid_side(mesh: Mesh, tiles: [Tile], face: Int) -> Int {
   if is_laid_across(mesh, tiles, face, 2) { 2 } else { 3 }
 }
 
-pub proof fn one_side_is_laid_across(mesh: Mesh, tiles: [Tile], face: Int) {
-  require mesh.is_sound(), mesh.grid.is_covering(mesh.cells(), tiles), 0 <= face < mesh.faces.size
+pub proof fn one_side_is_laid_across(mesh: Mesh, base: [Int], tiles: [Tile], face: Int) {
+  require heights.fit(mesh, base), mesh.grid.is_covering(mesh.cells(), tiles)
+  require 0 <= face < mesh.faces.size
   claim laid_side(mesh, tiles, face) < mesh.grid.side_count
   claim every side in 0..mesh.grid.side_count {
     is_laid_across(mesh, tiles, face, side) == (side == laid_side(mesh, tiles, face))
@@ -56,6 +58,7 @@ pub proof fn one_side_is_laid_across(mesh: Mesh, tiles: [Tile], face: Int) {
   grid.has_one_mate(mesh.grid, mesh.cells(), tiles, cell)
   other = mesh.face_at(grid.mate(tiles, cell)) else -1
   prove 0 <= other < mesh.faces.size and mesh.faces[other].cell == grid.mate(tiles, cell)
+  walls.no_tile_crosses(mesh, base, tiles, face)
   one_side_leads_to(mesh, face, other)
 }
 
@@ -110,7 +113,7 @@ proof fn face_agrees(mesh: Mesh, plan: Peeling, base: [Int], tiles: [Tile], face
 
   prove plan.can_peel(mesh, face)
 
-  one_side_is_laid_across(mesh, tiles, face)
+  one_side_is_laid_across(mesh, base, tiles, face)
 }
 
 pub proof fn stems_give_heights(mesh: Mesh, plan: Peeling, base: [Int], tiles: [Tile]) {
@@ -158,7 +161,7 @@ pub proof fn heights_follow(mesh: Mesh, surface: [Int], tiles: [Tile]) {
   } by {
     heights.mates_agree(mesh, surface, face)
     heights.one_side_is_crossed(mesh, surface, face)
-    one_side_is_laid_across(mesh, tiles, face)
+    one_side_is_laid_across(mesh, surface, tiles, face)
     prove is_laid_across(mesh, tiles, face, heights.first_crossed(mesh, surface, face))
   }
 }

@@ -8,21 +8,32 @@ spec fn keeps_its_mate(mesh: Mesh, bounds: Extremes, face: Int) -> Bool {
   }
 }
 
-// The lowest covering after one flip up at each node that can ever move, up to a level.
-spec fn raised(mesh: Mesh, bounds: Extremes, level: Int) -> [Int] {
-  range_list(0, bounds.lowest.size).map(node => raised_at(mesh, bounds, level, node))
+// The lowest covering after one flip up at each node that can ever move, up to a rank.
+spec fn raised(mesh: Mesh, bounds: Extremes, ranks: [Int], last: Int) -> [Int] {
+  range_list(0, bounds.lowest.size).map(node => raised_at(mesh, bounds, ranks, last, node))
 }
 
-spec fn raised_at(mesh: Mesh, bounds: Extremes, level: Int, node: Int) -> Int {
+spec fn raised_at(mesh: Mesh, bounds: Extremes, ranks: [Int], last: Int, node: Int) -> Int {
   low = bounds.lowest.get(node) else 0
   can_move = low < (bounds.highest.get(node) else 0)
-  if can_move and low <= level { low + mesh.grid.side_count } else { low }
+  if can_move and (ranks.get(node) else 0) <= last { low + mesh.grid.side_count } else { low }
 }
 
-// Whatever has to flip before a node can is lower than it, and can move too.
-proof fn raised_is_a_covering(mesh: Mesh, bounds: Extremes, level: Int) {
-  require bounds.fit(mesh)
-  claim bounds.admit(mesh, raised(mesh, bounds, level))
+// Whatever has to flip before a node can has a lower rank, and can move too.
+proof fn raised_is_a_covering(mesh: Mesh, bounds: Extremes, ranks: [Int], last: Int) {
+  require bounds.fit(mesh), ranking.is_valid(mesh, bounds.lowest, ranks)
+  claim bounds.admit(mesh, raised(mesh, bounds, ranks, last))
+
+  prove heights.is_below(bounds.lowest, bounds.highest)
+  prove every face in 0..mesh.faces.size {
+    every side in 0..mesh.grid.side_count {
+      heights.fit_side(mesh, raised(mesh, bounds, ranks, last), face, side)
+    }
+  } by {
+    prove heights.fit_side(mesh, bounds.lowest, face, side)
+    prove heights.fit_side(mesh, bounds.highest, face, side)
+    prove ranking.is_valid_side(mesh, bounds.lowest, ranks, face, side)
+  }
 }
 
 // If either end of a tile's side can move, then its lower end can. Raising that one and not the
@@ -48,15 +59,19 @@ proof fn frozen_unless_an_end_moves(mesh: Mesh, bounds: Extremes, face: Int) {
       heights.one_side_is_crossed(mesh, surface, face)
     }
   } else {
-    other = raised(mesh, bounds, bounds.lowest[to])
-    raised_is_a_covering(mesh, bounds, bounds.lowest[to])
-    extremes.lies_between(mesh, bounds, other)
-    heights.mates_agree(mesh, other, face)
-    prove not heights.is_crossed(mesh, other, face, side)
-    one_side_leads_to(mesh, face, heights.mate(mesh, other, face))
+    prove every ranks: List<Int> {
+      if ranking.is_valid(mesh, bounds.lowest, ranks) { not keeps_its_mate(mesh, bounds, face) }
+    } by {
+      prove mesh.is_sound_side(face, side) and heights.is_below(bounds.lowest, bounds.highest)
+      prove ranking.is_valid_side(mesh, bounds.lowest, ranks, face, side)
+      other = raised(mesh, bounds, ranks, ranks[to])
+      raised_is_a_covering(mesh, bounds, ranks, ranks[to])
+      extremes.lies_between(mesh, bounds, other)
+      prove not heights.is_crossed(mesh, other, face, side)
 
-    // So this covering gives the face a different tile.
-    prove heights.mate(mesh, other, face) != heights.mate(mesh, bounds.lowest, face)
+      // So this covering gives the face a different tile.
+      heights.mates_differ(mesh, bounds.lowest, other, face)
+    }
   }
 }
 

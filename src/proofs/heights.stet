@@ -5,6 +5,86 @@ part of heights
 pub proof fn flip_keeps_fit(mesh: Mesh, heights: [Int], node: Int, direction: Direction) {
   require fit(mesh, heights), 0 <= node < mesh.links.size
   claim fit(mesh, nudged(mesh, heights, node, direction))
+
+  if may_flip(mesh, heights, node, direction) {
+    prove every face in 0..mesh.faces.size {
+      every side in 0..mesh.grid.side_count {
+        fit_side(mesh, moved(mesh, heights, node, direction), face, side)
+      }
+    } by {
+      one_side_is_crossed(mesh, heights, face)
+      flip_finds_tiles(mesh, heights, node, direction, face)
+      prove mesh.is_sound_side(face, side) and fit_side(mesh, heights, face, side)
+    }
+  }
+}
+
+// Whether a flip needs a tile to lie across a side.
+pub spec fn is_needed(mesh: Mesh, node: Int, direction: Direction, face: Int, side: Int) -> Bool {
+  (from, to) = mesh.ends(face, side)
+  from != to and node == if direction is :up { to } else { from }
+}
+
+pub proof fn flip_finds_tiles(
+  mesh: Mesh,
+  heights: [Int],
+  node: Int,
+  direction: Direction,
+  face: Int,
+) {
+  require fit(mesh, heights), may_flip(mesh, heights, node, direction), 0 <= face < mesh.faces.size
+  claim every side in 0..mesh.grid.side_count {
+    if is_needed(mesh, node, direction, face, side) { is_crossed(mesh, heights, face, side) }
+  } by {
+    prove mesh.is_sound_side(face, side)
+  }
+}
+
+pub spec fn is_at(mesh: Mesh, face: Int, node: Int) -> Bool {
+  any side in 0..mesh.grid.side_count { mesh.ends(face, side).1 == node }
+}
+
+// A flip gives a new mate to each face at its node, and to no other.
+pub proof fn flip_changes_mates(
+  mesh: Mesh,
+  heights: [Int],
+  node: Int,
+  direction: Direction,
+  face: Int,
+) {
+  require fit(mesh, heights), may_flip(mesh, heights, node, direction), 0 <= face < mesh.faces.size
+
+  spec next = moved(mesh, heights, node, direction)
+  claim (mate(mesh, next, face) != mate(mesh, heights, face)) == is_at(mesh, face, node)
+
+  flip_keeps_fit(mesh, heights, node, direction)
+  one_side_is_crossed(mesh, heights, face)
+  if is_at(mesh, face, node) {
+    flip_finds_tiles(mesh, heights, node, direction, face)
+    prove is_needed(mesh, node, direction, face, 0)
+      or is_needed(mesh, node, direction, face, 1)
+      or is_needed(mesh, node, direction, face, 2)
+      or is_needed(mesh, node, direction, face, mesh.grid.side_count - 1)
+    side = first_crossed(mesh, heights, face)
+    prove is_needed(mesh, node, direction, face, side) and fit_side(mesh, heights, face, side)
+    prove not is_crossed(mesh, next, face, side)
+    mates_differ(mesh, heights, next, face)
+  } else {
+    prove every side in 0..mesh.grid.side_count { mesh.faces[face].corners[side] != node }
+  }
+}
+
+// No two of a face's sides lead to the same neighbor.
+pub proof fn mates_differ(mesh: Mesh, a: [Int], b: [Int], face: Int) {
+  require fit(mesh, a), fit(mesh, b), 0 <= face < mesh.faces.size
+  require not is_crossed(mesh, b, face, first_crossed(mesh, a, face))
+  claim mate(mesh, a, face) != mate(mesh, b, face)
+
+  one_side_is_crossed(mesh, a, face)
+  one_side_is_crossed(mesh, b, face)
+  mates_agree(mesh, a, face)
+  mates_share_a_block(mesh, a, face)
+  one_side_leads_to(mesh, face, mate(mesh, a, face))
 }
 
 // Looking at a node's links is enough to tell whether moving it would leave a covering.
@@ -62,6 +142,15 @@ pub proof fn mates_agree(mesh: Mesh, heights: [Int], face: Int) {
   prove mesh.is_sound_side(face, side) and fit_side(mesh, heights, face, side)
   other = mate(mesh, heights, face)
   one_side_is_crossed(mesh, heights, other)
+}
+
+pub proof fn mates_share_a_block(mesh: Mesh, heights: [Int], face: Int) {
+  require fit(mesh, heights), 0 <= face < mesh.faces.size
+  claim mesh.faces.get(mate(mesh, heights, face))?.block == mesh.faces[face].block
+
+  one_side_is_crossed(mesh, heights, face)
+  side = first_crossed(mesh, heights, face)
+  prove mesh.is_open_or_walled(face, side) and fit_side(mesh, heights, face, side)
 }
 
 pub proof fn every_face_has_a_mate(mesh: Mesh, heights: [Int]) {
