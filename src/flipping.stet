@@ -70,7 +70,6 @@ pub fn lifted(mesh: Mesh, surface: [Int], flip: Flip) -> List<Tile>? {
   proof heights.may_flip_if_it_fits(mesh, surface, node, flip.direction)
   if not heights.can_flip(mesh, surface, node, flip.direction) { return none }
   found = mesh.links[node].items().map(link => heights.tile_on(mesh, surface, link.face))
-  proof heights.every_face_has_a_mate(mesh, surface)
   proof node_is_found(mesh, node)
   prove every tile: Tile { found.has(tile) == lifts(mesh, surface, flip, tile) } by {
     lifts_its_links(mesh, surface, flip, node, tile)

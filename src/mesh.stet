@@ -77,7 +77,6 @@ pub fn Mesh.new(grid: Grid, cells: [Cell]) -> Mesh {
 
   var ordered = cells.sorted_by(cell => (cell.y, cell.x))
   ordered.dedup()
-  prove every cell: Cell { ordered.has(cell) == cells.has(cell) }
   var face_numbers = Map<Cell, Size>()
   for number, cell in ordered {
     invariant every key, face in face_numbers { face < number and ordered[face] == key }

@@ -228,12 +228,6 @@ pub proof fn blocks_are_in_order(mesh: Mesh, face: Int, other: Int) {
   require mesh.is_sound(), 0 <= face < mesh.faces.size, 0 <= other < mesh.faces.size
   require mesh.grid.touches(mesh.faces[face].cell, mesh.faces[other].cell)
   claim if mesh.faces[face].cell.is_dark() { mesh.faces[other].block <= mesh.faces[face].block }
-
-  mesh.grid.one_neighbor_is(mesh.faces[face].cell, mesh.faces[other].cell)
-  prove mesh.is_open_or_walled(
-    face,
-    mesh.grid.side_toward(mesh.faces[face].cell, mesh.faces[other].cell),
-  )
 }
 
 pub proof fn cells_are_faces(mesh: Mesh) {

@@ -57,7 +57,6 @@ pub proof fn one_side_is_laid_across(mesh: Mesh, base: [Int], tiles: [Tile], fac
   cell = mesh.faces[face].cell
   grid.has_one_mate(mesh.grid, mesh.cells(), tiles, cell)
   other = mesh.face_at(grid.mate(tiles, cell)) else -1
-  prove 0 <= other < mesh.faces.size and mesh.faces[other].cell == grid.mate(tiles, cell)
   walls.no_tile_crosses(mesh, base, tiles, face)
   one_side_leads_to(mesh, face, other)
 }
@@ -100,14 +99,10 @@ proof fn face_agrees(mesh: Mesh, plan: Peeling, base: [Int], tiles: [Tile], face
   prove every side in 0..mesh.grid.side_count {
     if plan.is_settled(mesh, face, side) { agrees(mesh, plan, base, tiles, face, side) }
   } by {
-    prove mesh.is_sound_side(face, side) and heights.fit_side(mesh, base, face, side)
     if mesh.faces[face].across[side] is some(other) {
       back = mesh.grid.opposite(side)
       prove rise(mesh, tiles, other, back) == rise(mesh, tiles, face, side)
-      if plan.turns[other] < plan.turns[face] {
-        face_agrees(mesh, plan, base, tiles, other)
-        prove agrees(mesh, plan, base, tiles, other, back)
-      }
+      if plan.turns[other] < plan.turns[face] { face_agrees(mesh, plan, base, tiles, other) }
     }
   }
 

@@ -93,7 +93,7 @@ proof fn no_dark_face_leaves(mesh: Mesh, base: [Int], tiles: [Tile], face: Int) 
       prove range_list(0, mesh.faces.size)[other] == other
     }
 
-    prove every each in crowd { below.has(next_face(mesh, base, tiles, each)) }
+    // The crowd's faces all lead to different ones below, but it has one too many.
     prove crowd.all_distinct(each => next_face(mesh, base, tiles, each))
     pigeonhole(crowd, each => next_face(mesh, base, tiles, each), below)
   }

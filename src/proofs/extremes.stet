@@ -39,7 +39,6 @@ proof fn none_is_higher(mesh: Mesh, top: [Int], ranks: [Int], surface: [Int], no
 
   if mesh.is_inner(node) {
     heights.links_are_sides(mesh, surface, node)
-    heights.links_are_sides(mesh, top, node)
     prove every link in mesh.links[node].items() {
       if top[link.nodes[before]] + link.offsets[before] < top[node] { surface[node] <= top[node] }
     } by {
@@ -58,7 +57,6 @@ proof fn none_is_lower(mesh: Mesh, bottom: [Int], ranks: [Int], surface: [Int], 
 
   if mesh.is_inner(node) {
     heights.links_are_sides(mesh, surface, node)
-    heights.links_are_sides(mesh, bottom, node)
     prove every link in mesh.links[node].items() {
       if bottom[link.nodes[after]] + link.offsets[after] > bottom[node] {
         surface[node] >= bottom[node]

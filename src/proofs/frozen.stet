@@ -23,17 +23,6 @@ spec fn raised_at(mesh: Mesh, bounds: Extremes, ranks: [Int], last: Int, node: I
 proof fn raised_is_a_covering(mesh: Mesh, bounds: Extremes, ranks: [Int], last: Int) {
   require bounds.fit(mesh), ranking.is_valid(mesh, bounds.lowest, ranks)
   claim bounds.admit(mesh, raised(mesh, bounds, ranks, last))
-
-  prove heights.is_below(bounds.lowest, bounds.highest)
-  prove every face in 0..mesh.faces.size {
-    every side in 0..mesh.grid.side_count {
-      heights.fit_side(mesh, raised(mesh, bounds, ranks, last), face, side)
-    }
-  } by {
-    prove heights.fit_side(mesh, bounds.lowest, face, side)
-    prove heights.fit_side(mesh, bounds.highest, face, side)
-    prove ranking.is_valid_side(mesh, bounds.lowest, ranks, face, side)
-  }
 }
 
 // If either end of a tile's side can move, then its lower end can. Raising that one and not the
@@ -55,8 +44,6 @@ proof fn frozen_unless_an_end_moves(mesh: Mesh, bounds: Extremes, face: Int) {
       if bounds.admit(mesh, surface) {
         heights.mate(mesh, surface, face) == heights.mate(mesh, bounds.lowest, face)
       }
-    } by {
-      heights.one_side_is_crossed(mesh, surface, face)
     }
   } else {
     prove every ranks: List<Int> {

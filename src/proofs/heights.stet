@@ -14,7 +14,6 @@ pub proof fn flip_keeps_fit(mesh: Mesh, heights: [Int], node: Int, direction: Di
     } by {
       one_side_is_crossed(mesh, heights, face)
       flip_finds_tiles(mesh, heights, node, direction, face)
-      prove mesh.is_sound_side(face, side) and fit_side(mesh, heights, face, side)
     }
   }
 }
@@ -35,8 +34,6 @@ pub proof fn flip_finds_tiles(
   require fit(mesh, heights), may_flip(mesh, heights, node, direction), 0 <= face < mesh.faces.size
   claim every side in 0..mesh.grid.side_count {
     if is_needed(mesh, node, direction, face, side) { is_crossed(mesh, heights, face, side) }
-  } by {
-    prove mesh.is_sound_side(face, side)
   }
 }
 
@@ -65,12 +62,10 @@ pub proof fn flip_changes_mates(
       or is_needed(mesh, node, direction, face, 1)
       or is_needed(mesh, node, direction, face, 2)
       or is_needed(mesh, node, direction, face, mesh.grid.side_count - 1)
-    side = first_crossed(mesh, heights, face)
-    prove is_needed(mesh, node, direction, face, side) and fit_side(mesh, heights, face, side)
-    prove not is_crossed(mesh, next, face, side)
+
+    // The face's tile lies across that side, and won't after the flip.
+    prove not is_crossed(mesh, next, face, first_crossed(mesh, heights, face))
     mates_differ(mesh, heights, next, face)
-  } else {
-    prove every side in 0..mesh.grid.side_count { mesh.faces[face].corners[side] != node }
   }
 }
 
@@ -80,9 +75,6 @@ pub proof fn mates_differ(mesh: Mesh, a: [Int], b: [Int], face: Int) {
   require not is_crossed(mesh, b, face, first_crossed(mesh, a, face))
   claim mate(mesh, a, face) != mate(mesh, b, face)
 
-  one_side_is_crossed(mesh, a, face)
-  one_side_is_crossed(mesh, b, face)
-  mates_agree(mesh, a, face)
   mates_share_a_block(mesh, a, face)
   one_side_leads_to(mesh, face, mate(mesh, a, face))
 }
@@ -93,9 +85,6 @@ pub proof fn may_flip_if_it_fits(mesh: Mesh, heights: [Int], node: Int, directio
   claim may_flip(mesh, heights, node, direction) == fit(mesh, moved(mesh, heights, node, direction))
 
   flip_keeps_fit(mesh, heights, node, direction)
-  links_are_sides(mesh, heights, node)
-  next = moved(mesh, heights, node, direction)
-  if fit(mesh, next) { links_are_sides(mesh, next, node) }
 }
 
 // The lower covering can only catch up with the higher one at a node if that one flips too.
@@ -147,10 +136,6 @@ pub proof fn mates_agree(mesh: Mesh, heights: [Int], face: Int) {
 pub proof fn mates_share_a_block(mesh: Mesh, heights: [Int], face: Int) {
   require fit(mesh, heights), 0 <= face < mesh.faces.size
   claim mesh.faces.get(mate(mesh, heights, face))?.block == mesh.faces[face].block
-
-  one_side_is_crossed(mesh, heights, face)
-  side = first_crossed(mesh, heights, face)
-  prove mesh.is_open_or_walled(face, side) and fit_side(mesh, heights, face, side)
 }
 
 pub proof fn every_face_has_a_mate(mesh: Mesh, heights: [Int]) {
