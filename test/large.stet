@@ -130,6 +130,14 @@ fn sample_a_diamond() {
   )
 }
 
+fn sample_around_pillars() {
+  cells = shapes.rectangle(40, 30)
+    .filter(cell => cell.x is not 10 | 11 | 28 | 29 or cell.y is not 8 | 9 | 20 | 21)
+  start = Clock.monotonic()
+  is_uniform = Region(:squares, cells).sample(1) is :uniform(_)
+  verify("four pillars are sampled around in time", is_uniform and Clock.monotonic() - start < 10s)
+}
+
 fn main() {
   cover_a_million_squares()
   cover_a_long_staircase()
@@ -140,4 +148,5 @@ fn main() {
   refuse_two_halls()
   fill_a_hexagon()
   sample_a_diamond()
+  sample_around_pillars()
 }

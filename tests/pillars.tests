@@ -105,3 +105,28 @@ test "a hall with four pillars is sampled, unless the limit comes first" {
   expect region.sample(1) is :uniform(covering) and model.covers(:squares, cells, covering.tiles())
   expect region.sample(1, 1) is :unmet(biased) and model.covers(:squares, cells, biased.tiles())
 }
+
+test "the heights inside three rings move with each of them" {
+  joints = block(1, 7, 1) + block(2, 7, 1) + block(4, 7, 1) + block(5, 7, 1)
+  var covering =
+    Region(:squares, frame(0, 0, 15) + frame(3, 3, 9) + frame(6, 6, 3) + joints).lowest()
+  expect covering.flips() == [up(1, 1), up(4, 4), up(7, 7)]
+  for flip in covering.flips() {
+    before = heights_at(covering, 7, 7)[0]
+    covering.flip(flip)
+    expect heights_at(covering, 7, 7) == [before + 4]
+  }
+}
+
+// This is what README.md suggests for a large hole.
+test "a path of fixed tiles opens a hole whose runs don't meet" {
+  cells = less(block(0, 0, 40), block(10, 10, 20))
+  region = Region(:squares, cells)
+  :unmet(draft) = region.sample(1, 4000) else panic("the hole is too large for that")
+  path =
+    draft.tiles().filter(tile => [tile.dark, tile.light].any(cell => cell.x < 10 and cell.y == 20))
+
+  opened = Region(:squares, less(cells, path.flat_map(tile => [tile.dark, tile.light])))
+  expect opened.sample(1, 4000) is :uniform(rest)
+    and model.covers(:squares, cells, rest.tiles() + path)
+}
