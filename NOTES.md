@@ -12,7 +12,7 @@ None.
 6. Flips lead from any covering of my region to any other. A flip sequence can be played flip by flip, and ends at the covering that I asked for.
 7. The flips of a covering are exactly its tight loops. Flipping up raises its own piece's heights inside the loop, and no others.
 8. Neighboring cells disagree about a shared side only in a piece that has a hole around which heights don't come back. The seams and their jumps are the same in every covering.
-9. A region without holes keeps its answers from one version to the next, including the samples and shuffles that come from the same random numbers.
+9. A region without holes gets the answers that it got before the package took holes, including the samples and shuffles that come from the same random numbers.
 
 ## Other rules that a user would notice
 - A cell that's listed twice counts once, and the order of the cells makes no difference.
@@ -22,5 +22,6 @@ None.
 - The empty region has one covering, with no tiles.
 - Coordinates lie strictly between -2^62 and 2^62.
 - The first corner of each piece, in reading order, has height 0. A point where the region is pinched has a height for each part that meets there.
+- Two coverings of a region list the same points in their height maps, in the same order.
 - Two coverings are of the same region if they have the same grid and cells, even if those came from separate calls.
 - The same seed gives the same uniform sample, whatever limit it's reached under.

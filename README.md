@@ -1,6 +1,6 @@
 # tilings
 
-A Stet package that covers a region of squares with dominoes, or a region of triangles with lozenges. It finds the lowest and highest coverings, their height maps and the tiles that all coverings share. It also shuffles a covering by flips, finds a shortest flip sequence between two, and draws exactly uniform samples.
+A Stet package that covers a region of squares with dominoes, or a region of triangles with lozenges. The region may have holes, such as a room's pillars. The package finds the lowest and highest coverings, their height maps and the tiles that all coverings share. It also shuffles a covering by flips, finds a shortest flip sequence between two, and draws exactly uniform samples.
 
 Add it to your project with `stet add PATH/TO/THIS/FOLDER floors/tilings`.
 
@@ -10,7 +10,7 @@ import floors/tilings { Region }
 import floors/tilings/shapes
 
 fn main() {
-  // This fails if the region has a hole, or can't be covered.
+  // This fails if the region can't be covered.
   region = Region(:squares, shapes.drawn("""
     ########
     ####..##
@@ -42,13 +42,13 @@ The demo draws a random `diamond`, `square`, `hexagon` or `house`, given a size 
     tmp/demo hexagon 30 1 > tmp/floor.svg
 
 ## Cells and heights
-On both grids, a `Cell` is a column x and a row y, with y growing downward. It's dark if x + y is even. A dark triangle points up, and a light one down. `shapes` lists the cells of a `rectangle`, an `aztec_diamond`, a `hexagon`, or a picture that you've `drawn`. A region may be in several pieces, and may be pinched at corners.
+On both grids, a `Cell` is a column x and a row y, with y growing downward. It's dark if x + y is even. A dark triangle points up, and a light one down. `shapes` lists the cells of a `rectangle`, an `aztec_diamond`, a `hexagon`, or a picture that you've `drawn`. A region may be in several pieces, may be pinched at corners, and may have holes of any number and shape, with other pieces inside them.
 
-Each corner has a height. Going clockwise around a dark cell, it rises by 1 along each side, except the one that the cell's tile lies across. A flip turns the two dominoes or three lozenges around a point, and changes only that point's height.
+Each corner has a height. Going clockwise around a dark cell, it rises by 1 along each side, except the one that the cell's tile lies across. Most flips turn the two dominoes or three lozenges around a point, and change only that point's height. The others are rings, which go around holes.
 
 | Call | What it returns or does |
 |-|-|
-| `Region(grid, cells)` | Fails with `has_hole`, or with `no_covering` and a bottleneck: some cells that outnumber all their neighbors |
+| `Region(grid, cells)` | Fails with `no_covering` and a bottleneck: some cells that outnumber all their neighbors |
 | `region.lowest()`, `highest()` | The two extreme coverings |
 | `region.frozen_tiles()`, `frozen_areas()` | The tiles that all coverings share, as one list or in patches |
 | `region.sample(seed, max_sweeps)` | `:uniform(covering)`, or `:unmet(covering)` if the optional limit came first |
@@ -57,37 +57,60 @@ Each corner has a height. Going clockwise around a dark cell, it rises by 1 alon
 | `covering.height_map()`, `corners_of(cell)` | Its heights |
 | `covering.flips()`, `flip(flip)` | Lists the possible flips, and makes one |
 | `covering.lifted_by(flip)` | The tiles that a possible flip would lift |
-| `covering.shuffle(edit rng, sweeps)` | Tries a random flip at each inner point, that many times |
+| `covering.shuffle(edit rng, sweeps)` | Tries a random flip at each inner point and each ring, that many times |
 | `covering.flips_to(goal)`, `distance_to(goal)` | A shortest flip sequence, and its length |
 | `grid.outline(tile)`, `corners(cell)` | Points for drawing. `outline` panics if the tile's cells aren't neighbors |
 
-After an unmet sample, try the **same** seed with a higher limit. Keeping only the seeds that were quick favors some coverings. A sample is as uniform as the numbers behind it, which come from a 64-bit seed and the generator in `random`.
+After an unmet sample, try the **same** seed with a higher limit. Keeping only the seeds that were quick favors some coverings. A sample is as uniform as the numbers behind it, which come from a 64-bit seed and the generator in `random`. Where coverings outnumber the 2^64 seeds, as they do on an Aztec diamond of order 11, some never come up.
 
-A region of a million cells is covered in about a second. The time for an exact sample depends on the shape. On an Aztec diamond it grows with about the square of the area: order 50 (5,100 cells) took 1 to 2 seconds, and order 100 (20,200 cells) took 15. On a long, thin hexagon it grows with the cube: `hexagon(1, 1, 5000)` (20,002 cells) took 4 to 9 minutes. Pass `max_sweeps` if you can't wait.
+A region of a million cells without holes is covered in about a second. The time for an exact sample depends on the shape. On an Aztec diamond it grows with about the square of the area: order 50 (5,100 cells) took 1 to 2 seconds, and order 100 (20,200 cells) took 15. On a long, thin hexagon it grows with the cube: `hexagon(1, 1, 5000)` (20,002 cells) took 4 to 9 minutes. Pass `max_sweeps` if you can't wait.
+
+## Holes
+**Rings.** A loop is a closed chain of neighboring cells in which every second link is a tile. It's tight if no covering has a tile that leaves one of its cells on its inner side. A flip turns a tight loop, by laying tiles on its other links. A ring is a tight loop around a hole, and it's listed, made, reversed and counted like any other flip. A flip is named by the first grid point, in reading order, inside the line through its cells' centers. Flipping up raises its own piece's heights inside that line, by 4 on squares and 3 on triangles.
+
+**Seams.** If a hole takes away more cells of one color than of the other, heights don't come back to where they began around it. Such a hole has a seam, where the cells above and below disagree about the side that they share. It starts at the hole's last corner in reading order, and runs straight to the right until it touches the outside or another hole. Each dark cell that the hole takes puts the cells below the seam 4 lower than those above on squares, or 3 on triangles, and each light one puts them that much higher. A hole where a seam ends adds that jump to its own, and has a seam unless the total is 0. Seams and their jumps are the same in every covering, and tiles may lie across them. `height_map()` lists a point on a seam once for each part that meets there, and `corners_of(cell)` gives the cell's own heights.
+
+**Time.** A 300 by 300 floor with a hundred pillars is covered or refused in about 0.3 seconds. A million cells with holes took from 1 to 35 seconds. A 40 by 30 floor with four pillars of 2 by 2 is sampled in about 0.01 seconds.
+
+A ring can only turn when all of its tiles are in line, which is rare around a large hole. These are the times for a sample of a 60 by 60 floor with a square hole in its middle, over five seeds, with a limit of a million sweeps:
+
+| Hole | Seconds |
+|-|-|
+| None, or 2 by 2 | 0.2 to 0.3 |
+| 6 by 6, or 8 by 8 | 0.3 to 0.6 |
+| 10 by 10 | 1 to 39 |
+| 12 by 12 | 5 to 20 |
+| 14 by 14, 20 by 20 or 30 by 30 | All five were unmet, after 28 to 38 |
+
+**So around a large hole, always pass `max_sweeps`.** An unmet sample is a proper covering, and may do as a design, but it's biased toward the lowest. A shuffle has the same trouble, and seldom turns that ring, so for variety start it from different points along `lowest().flips_to(highest())`. You can also open the hole. Take any covering's tiles along a path from the hole to the outside, remove their cells, sample what's left and put those tiles back. That sample is uniform only among the coverings that have those tiles.
 
 ## What's proved
-These hold for every call that returns. None says that a call won't panic, or that a sample's runs will ever meet. "Every covering" means every way of laying tiles on the region: it's proved that each has exactly one `Covering`, which is Thurston's theorem.
+These hold for every call that returns, with holes or without. None says that a call won't panic, or that a sample's runs will ever meet. "Every covering" means every way of laying tiles on the region: it's proved that each has exactly one `Covering`, which is Thurston's theorem.
+- A region is refused only if it has no covering. That rests on a check of its bottleneck, which is made on every call.
 - The `tiles()` of any covering cover each of the region's cells exactly once, and each tile is two neighbors inside it. That stays so after any flip or shuffle. `tile_at` returns the one on your cell.
 - `covering(tiles)` accepts your tiles exactly when they cover the region, and returns a covering of just those tiles. If it refuses them, the tile or cell that it names has the fault that it says.
-- A flip succeeds exactly when `flips()` lists it, which is when it's at an inner point whose height can move that way and leave a covering. It moves that height and no other, and keeps every tile that doesn't touch the point. A flip that fails changes nothing.
-- Every covering's heights lie between the lowest's and the highest's. That's about the heights that are stored, and how `height_map` and `corners_of` list them is only tested.
+- A flip succeeds exactly when `flips()` lists it, which is when it names an inner point or a ring whose stored height can move that way and leave a covering. It moves that stored height and no other. In a region without holes, it keeps every tile that doesn't touch its point. A flip that fails changes nothing.
+- `lifted_by` succeeds for just those flips, and has exactly the tiles that would be gone after the flip.
+- Every covering's heights lie between the lowest's and the highest's. That's about the heights that are stored, and how `height_map` and `corners_of` get theirs from those is only tested. A region with holes stores one for each inner point and ring that can move, and leaves out what's added by any ring that carries it along.
 - `frozen_tiles()` has exactly the tiles that every covering has, each once. `frozen_areas()` has the same tiles, and how it groups them is only tested.
 - Each flip from `flips_to` succeeds in its turn, and the last leaves the covering that you asked for. No sequence is shorter, and `distance_to` is its length. That the search gets that far is checked on every call.
 - A sample is labeled uniform only if the seed's last sweeps, no more of them than your limit, lead from every covering to that one, the lowest and highest included. It's labeled unmet only if those two are still apart at your limit, and then holds the lower run's covering.
-- A sweep tries a flip at every inner point, and each point reads a random bit of its own. A shuffle draws new numbers for each sweep. Each sweep of a sample has its own stream of the seed, which is the same in every run. That all this makes samples uniform is Propp and Wilson's theorem, which isn't proved here, and nor is anything about the generator's quality.
+- A sweep tries a flip at every inner point and ring that has a stored height, and each reads a random bit of its own. A shuffle draws new numbers for each sweep. Each sweep of a sample has its own stream of the seed, which is the same in every run. That all this makes samples uniform is Propp and Wilson's theorem, which isn't proved here, and nor is anything about the generator's quality.
 
 The claims are on the calls in tilings.stet, and proved.stet has two that take several calls.
 
 ## What's checked on every call
 A mistake in these would panic, and not give a wrong answer. The proofs above rely on the first two.
-- When a region is made, its layout and its lowest and highest heights are checked, and it's checked in a second way to have no hole.
+- When a region is made, its layout and its lowest and highest heights are checked, and it's checked in a second way to have no hole that was missed. A region with holes is divided along the sides that no tile can cross. Those walls are checked, and it's proved that walls which pass rule out no covering.
 - The search for a flip sequence is checked to have arrived.
 - Before a region is refused with `no_covering`, its bottleneck is checked against your cells. It's proved that the one you're given has passed, and that this rules out every covering.
-- Before a region is refused with `has_hole`, the cell that it names is checked to be missing, with a ring of your cells around it. It's proved that no region without such a cell gets that refusal.
+- Before a region is treated as having a hole, a cell is checked to be missing, with a chain of your cells around it. It's proved that no region without such a cell is treated that way.
 
 ## What's only tested
-The tests compare the package with a search that lists all the coverings of small regions, on every side of the origin. They also run it on winding regions, on a few very large ones, and at the ends of the coordinates.
-- Nothing panics on valid input, including the checks above. So it's only tested that every region that can be covered, and has no hole, is accepted, and that flips reach every covering.
+The tests compare the package with a search that lists all the coverings of small regions, with holes and without, on every side of the origin. They also run it on winding regions, on a few very large ones, and at the ends of the coordinates.
+- Nothing panics on valid input, including the checks above. So it's only tested that every region that can be covered is accepted, and that flips reach every covering.
+- Around holes, the flips are exactly the tight loops, have the names given above, and raise just their own piece's heights inside them. Seams run and jump as described.
+- Regions without holes get the same coverings, heights, samples, shuffles, flip sequences and bottlenecks as before the package took holes. That's tested on a diamond, a hexagon and some hundreds of small regions.
 - Two coverings count as being of the same region exactly when their grids and cells are the same.
-- Samples come out equally often on small regions. On larger ones, 150 separate rooms are independent of each other, and a diamond and a hexagon with over 160 inner points each have the means and variances that are known exactly.
+- Samples come out equally often on small regions, including all 1,444 coverings around one pillar. On larger ones, 150 separate rooms are independent of each other, and a diamond and a hexagon with over 160 inner points each have the means and variances that are known exactly.
 - The order of each list, `Flip.reversed`, the shapes and the outlines are right. So are a cell's color, corners and neighbors, which the claims take from the same functions as the code.
