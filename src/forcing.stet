@@ -1,0 +1,48 @@
+// Makes one node flip, by first making the flips that it's waiting for.
+//
+// A node can't flip until its neighbors that are behind it have, and they wait for theirs in turn.
+// So every route that moves the node has all of these flips. No nodes wait for each other in a
+// circle, as ranking.stet explains, so one flip at each is enough.
+
+import ./flipping { Flip }
+import ./heights { Direction }
+import ./mesh { Link, Mesh, after, before }
+
+// Some flips, in an order in which they can be played, and the heights that they leave.
+pub data Route { flips: List<Flip>, end: List<Int> }
+
+// Returns the shortest route that ends by flipping the target. There is none if the target waits
+// for the border, which never moves.
+pub fn force(mesh: Mesh, start: [Int], target: Size, direction: Direction) -> Route? {
+  proved require heights.fit(mesh, start)
+
+  var current = copy start, flips = List<Flip>()
+  var waiting: List<Size> = [target]
+  while current[target] == start[target] {
+    node = waiting.pop() else panic("the target is waiting until it has flipped")
+    if not mesh.is_inner(node) { return none }
+    if current[node] != start[node] { continue }
+    if heights.try_flip(mesh, edit current, node, direction) {
+      flips.push(Flip { at: mesh.points[node], direction })
+      continue
+    }
+
+    // By the node's next turn, all that it waits for will have flipped. So even a long ring only
+    // has its links searched once.
+    waiting.push(node)
+    for link in mesh.links[node].items() {
+      if awaited(start, node, link, direction) is some(other) { waiting.push(other) }
+    }
+  }
+
+  Route { flips, end: current }
+}
+
+// Returns the neighbor on a link that has to flip before the node can, if there is one.
+fn awaited(surface: [Int], node: Size, link: Link, direction: Direction) -> Size? {
+  match direction {
+    :up if link.height(surface, before) < surface[node] => link.nodes[before]
+    :down if link.height(surface, after) > surface[node] => link.nodes[after]
+    else => none
+  }
+}
