@@ -17,6 +17,7 @@ import ./src/matching
 import ./src/mesh { Mesh }
 import ./src/mixing
 import ./src/peeling
+import ./src/placing
 import ./src/relief { Relief }
 import ./src/route
 import ./src/thurston
@@ -34,6 +35,9 @@ pub type Flip = flipping.Flip
 
 pub data ImpossibleFlip { flip: Flip }
 
+// No covering of the region has this tile, since the other cells couldn't be covered around it.
+pub data ImpossibleTile { tile: Tile }
+
 pub data DifferentRegions {}
 
 pub type Refusal = no_covering(Bottleneck)
@@ -49,6 +53,10 @@ Refusal is Shown {
 
 ImpossibleFlip is Shown {
   fn text(self) -> LogLine { "no tiles can flip {@flip.direction.name} at {@flip.at}" }
+}
+
+ImpossibleTile is Shown {
+  fn text(self) -> LogLine { "no covering joins the cells {@tile.dark} and {@tile.light}" }
 }
 
 DifferentRegions is Shown {
@@ -429,4 +437,12 @@ pub fn Covering.distance_to(self, goal: Covering) -> Size fails DifferentRegions
 
   if @mesh != goal.mesh { fail DifferentRegions {} }
   route.distance(@mesh, @heights, goal.heights)
+}
+
+// Lays a tile, whose cells may come in either order. The other tiles make way by as few flips as
+// possible, and of two results that are equally near, this takes the higher. Returns the flips, in
+// an order in which they can be played. If it fails, nothing changes.
+pub fn Covering.lay(edit self, tile: Tile) -> List<Flip> fails BadTiles | ImpossibleTile {
+  (face, other) = laying.faces_of(@mesh, tile)
+  placing.join(@mesh, edit @heights, face, other) else fail ImpossibleTile { tile }
 }

@@ -137,9 +137,7 @@ fn find_partners(mesh: Mesh, tiles: [Tile]) -> List<Size> fails BadTiles {
       if partners[face] is some(other) { is_partner(mesh, tiles, face, other) }
     }
 
-    if not mesh.grid.touches(tile.dark, tile.light) { fail :not_neighbors(tile) }
-    dark = mesh.face_at(tile.dark) else fail :outside(tile.dark)
-    light = mesh.face_at(tile.light) else fail :outside(tile.light)
+    (dark, light) = faces_of(mesh, tile)
     proof counts_again(tiles, at, tile.dark)
     proof counts_again(tiles, at, tile.light)
     if replace(edit partners[dark], light) is not none { fail :covered_twice(tile.dark) }
@@ -149,4 +147,12 @@ fn find_partners(mesh: Mesh, tiles: [Tile]) -> List<Size> fails BadTiles {
   List.filled_by(partners.size, number => {
     partners[number] else fail BadTiles.uncovered(mesh.faces[number].cell)
   })
+}
+
+// Returns the faces under a tile, starting with the one that it calls dark.
+pub fn faces_of(mesh: Mesh, tile: Tile) -> (Size, Size) fails BadTiles {
+  if not mesh.grid.touches(tile.dark, tile.light) { fail :not_neighbors(tile) }
+  dark = mesh.face_at(tile.dark) else fail :outside(tile.dark)
+  light = mesh.face_at(tile.light) else fail :outside(tile.light)
+  (dark, light)
 }

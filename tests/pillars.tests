@@ -16,7 +16,7 @@ pub fn frame(left: Int, top: Int, size: Size) -> List<Cell> {
   less(block(left, top, size), block(left + 1, top + 1, size - 2))
 }
 
-fn up(x: Int, y: Int) -> Flip { Flip { at: Point { x, y }, direction: :up } }
+pub fn up(x: Int, y: Int) -> Flip { Flip { at: Point { x, y }, direction: :up } }
 
 fn heights_at(covering: Covering, x: Int, y: Int) -> List<Int> {
   covering.height_map().filter(corner => corner.point == Point { x, y }).map(each => each.height)

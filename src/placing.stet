@@ -1,0 +1,33 @@
+// Lays one tile on a covering, by as few flips as possible.
+//
+// A tile comes to lie across a side when the side's start flips up, or its end flips down. Every
+// route to a covering that has the tile does one or the other, so the nearest is where forcing one
+// of those two flips leads. If neither can be forced, no covering has the tile.
+
+import ./flipping { Flip }
+import ./forcing { Route }
+import ./heights
+import ./mesh { Mesh }
+
+// Joins two faces that touch, and returns the flips that it made. If no covering joins them, it
+// returns none and changes nothing.
+pub fn join(mesh: Mesh, edit surface: List<Int>, face: Size, other: Size) -> List<Flip>? {
+  proved require heights.fit(mesh, surface), face < mesh.faces.size
+
+  if heights.partner(mesh, surface, face) == other { return [] }
+
+  // Faces that touch are only not across a side from each other if a wall is between them.
+  side = try mesh.faces[face].across[..mesh.grid.side_count].find(other)
+  (from, to) = mesh.ends(face, side)
+  raised = forcing.force(mesh, surface, from, :up)
+  lowered = forcing.force(mesh, surface, to, :down)
+  Route { flips, end } = try shorter(raised, lowered)
+  surface = end
+  flips
+}
+
+// A tie goes to the raised one, which ends higher.
+fn shorter(take raised: Route?, take lowered: Route?) -> Route? {
+  up = raised else return lowered
+  if lowered is some(down) and down.flips.size < up.flips.size { lowered } else { raised }
+}
