@@ -1,7 +1,7 @@
 // A region behaves the same wherever it is, out to the very ends of the coordinates.
 import random
 import shapes
-import tilings { Cell, Corner, Flip, Grid, ImpossibleFlip, Point, Region, Tile }
+import tilings { BadTiles, Cell, Corner, Flip, Grid, ImpossibleFlip, Point, Region, Tile }
 import ./model
 
 // The two add up to an even number, so that each cell keeps its color.
@@ -54,6 +54,24 @@ test "moving a region moves all of its answers with it" {
   expect route == shift.flips(home.lowest().flips_to(home.highest()))
   for flip in route { covering.flip(flip) }
   expect covering.tiles() == shift.tiles(home.highest().tiles())
+}
+
+test "a tile is laid in the same way at the far ends of the coordinates" {
+  grid = each(Grid.all)
+  shift = Shift { right: each(-farthest, farthest - 8), down: each(-farthest, farthest - 4) }
+  home = Region(grid, house(grid))
+  var here = home.lowest()
+  var there = Region(grid, house(grid).map(cell => shift.cell(cell))).lowest()
+  tiles = home.highest().tiles()
+  for i, moved in shift.tiles(tiles) { expect there.lay(moved) == shift.flips(here.lay(tiles[i])) }
+  expect there.tiles() == shift.tiles(here.tiles()) and here != home.lowest()
+}
+
+test "a tile from one end of the coordinates to the other fails" {
+  var covering = Region(:squares, shapes.rectangle(2, 2)).lowest()
+  dark = Cell { x: -farthest, y: -farthest }
+  tile = Tile { dark, light: each(Cell { ..dark, x: farthest }, Cell { ..dark, y: farthest }) }
+  expect covering.lay(tile) fails BadTiles.not_neighbors(tile)
 }
 
 test "a flip at the far end of the numbers fails" {

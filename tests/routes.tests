@@ -5,7 +5,7 @@ import ./loops
 import ./model
 
 // Counts the flips to each covering by a breadth-first search.
-fn distances_from(start: Covering) -> Map<List<Tile>, Int> {
+pub fn distances_from(start: Covering) -> Map<List<Tile>, Int> {
   var distances = Map.of_pairs([(start.tiles(), 0)]), queue = Deque.of([(start, 0)])
   while queue.pop_front() is some((covering, distance)) {
     for flip in covering.flips() {
