@@ -1,7 +1,7 @@
 // Runs the package on large regions, and checks the answers against known formulas.
 import random
 import shapes
-import tilings { Cell, Grid, Region }
+import tilings { Cell, Flip, Grid, Region, Tile }
 
 fn verify(what: Str, is_right: Bool) {
   if not is_right { panic("wrong: {what}") }
@@ -138,6 +138,36 @@ fn sample_around_pillars() {
   verify("four pillars are sampled around in time", is_uniform and Clock.monotonic() - start < 10s)
 }
 
+fn lay_a_thousand_tiles() {
+  region = Region(:squares, shapes.rectangle(300, 300))
+  var covering = region.lowest(), rng = random.new(1)
+  covering.shuffle(edit rng, 100)
+  var played = copy covering, flips = List<Flip>(), is_each_there = true
+  start = Clock.monotonic()
+  for _ in 0..1000 {
+    (right, down) = if rng.below(2) == 0 { (1, 0) } else { (0, 1) }
+    cell = Cell { x: rng.below(300 - right), y: rng.below(300 - down) }
+    tile = Tile(cell, Cell { x: cell.x + right, y: cell.y + down })
+    flips.append(covering.lay(tile))
+    if covering.tile_at(cell) != tile { is_each_there = false }
+  }
+
+  verify("a thousand tiles are laid in time", is_each_there and Clock.monotonic() - start < 10s)
+  for flip in flips { played.flip(flip) }
+  verify("their flips play back", played == covering)
+}
+
+// The row's last cube can only be added after all of the others, one by one.
+fn lay_a_tile_at_the_end_of_a_row() {
+  cubes = 250_000
+  region = Region(:triangles, shapes.hexagon(1, 1, cubes))
+  highest = region.highest()
+  [last] = highest.flips() else panic("wrong: a full row has one flip")
+  var covering = region.lowest()
+  flips = covering.lay(highest.lifted_by(last)[0])
+  verify("one tile can fill a row of cubes", flips.size == cubes and covering == highest)
+}
+
 fn main() {
   cover_a_million_squares()
   cover_a_long_staircase()
@@ -149,4 +179,6 @@ fn main() {
   fill_a_hexagon()
   sample_a_diamond()
   sample_around_pillars()
+  lay_a_thousand_tiles()
+  lay_a_tile_at_the_end_of_a_row()
 }
