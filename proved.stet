@@ -29,3 +29,35 @@ pub fn a_sequence_plays_back(region: Region, start: Covering, goal: Covering) ->
 
   covering == goal
 }
+
+// Rules 10 and 12: a tile of any covering can be laid on any other, by no more flips than that
+// covering is away.
+pub fn no_covering_is_nearer(region: Region, start: Covering, rival: Covering, tile: Tile) -> Bool {
+  proved require region.owns(start), region.owns(rival), rival.has(tile)
+  claim succeeds and result
+
+  // These tiles are a way of laying it, so it can't be refused.
+  tiles = rival.tiles()
+  prove region.grid().is_covering(region.cells(), tiles) and tiles.has(tile)
+  prove not region.never_has(tile)
+
+  var covering = copy start
+  flips = covering.lay(tile)
+  covering.tiles().has(tile) and flips.size <= start.flips_to(rival).size
+}
+
+// Rule 11: no flip that made way for a tile fails, and the last one leaves the same covering.
+pub fn making_way_plays_back(region: Region, start: Covering, tile: Tile) -> Bool {
+  proved require region.owns(start)
+  claim succeeds and result
+
+  var laid = copy start, covering = copy start
+  flips = laid.lay(tile) catch _ { return laid == start }
+  for turn, flip in flips {
+    invariant region.owns(covering) and covering.is_reached(start, flips, turn)
+
+    covering.flip(flip)
+  }
+
+  covering == laid
+}

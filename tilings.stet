@@ -439,10 +439,52 @@ pub fn Covering.distance_to(self, goal: Covering) -> Size fails DifferentRegions
   route.distance(@mesh, @heights, goal.heights)
 }
 
+// Whether no way of laying tiles on the region has this one, whichever cell it calls dark.
+pub spec fn Region.never_has(self, tile: Tile) -> Bool { placing.is_never_laid(@mesh, tile) }
+
+// Whether some flips can be played on this covering, and then leave another.
+pub spec fn Covering.leads_to(self, end: Covering, flips: [Flip]) -> Bool {
+  identical(end.mesh, @mesh) and route.leads_to(@mesh, @heights, flips, end.heights)
+}
+
 // Lays a tile, whose cells may come in either order. The other tiles make way by as few flips as
 // possible, and of two results that are equally near, this takes the higher. Returns the flips, in
 // an order in which they can be played. If it fails, nothing changes.
 pub fn Covering.lay(edit self, tile: Tile) -> List<Flip> fails BadTiles | ImpossibleTile {
+  spec wanted = Tile(tile.dark, tile.light)
+  claim @grid() == (old self).grid() and @cells() == (old self).cells()
+  claim every region: Region {
+    if region.owns(old self) { region.owns(self) }
+  }
+
+  claim if succeeds { @has(wanted) and (old self).leads_to(self, result) }
+  claim every rival: Covering {
+    every flips: List<Flip> {
+      if succeeds and rival.has(wanted) and (old self).leads_to(rival, flips) {
+        result.size < flips.size or (result.size == flips.size and rival.is_below(self))
+      }
+    }
+  }
+
+  claim if fails { identical(self, old self) }
+  claim if fails BadTiles(reason) {
+    reason is :not_neighbors(_) | :outside(_) and reason.is_true_of(@grid(), @cells(), [tile])
+  }
+
+  claim if fails ImpossibleTile(refused) {
+    refused.tile == tile
+      and @grid().touches(tile.dark, tile.light)
+      and @cells().has(tile.dark)
+      and @cells().has(tile.light)
+  }
+
+  claim every region: Region {
+    if fails and region.owns(self) { region.never_has(tile) }
+  } by {
+    placing.no_way_has_it(@mesh, region.bounds, @heights, tile)
+  }
+
   (face, other) = laying.faces_of(@mesh, tile)
+  proof placing.has_if_joined(@mesh, tile, face, other)
   placing.join(@mesh, edit @heights, face, other) else fail ImpossibleTile { tile }
 }

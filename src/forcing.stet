@@ -4,9 +4,12 @@
 // So every route that moves the node has all of these flips. No nodes wait for each other in a
 // circle, as ranking.stet explains, so one flip at each is enough.
 
+part proofs/forcing
+
 import ./flipping { Flip }
 import ./heights { Direction }
 import ./mesh { Link, Mesh, after, before }
+import ./route
 
 // Some flips, in an order in which they can be played, and the heights that they leave.
 pub data Route { flips: List<Flip>, end: List<Int> }
@@ -14,15 +17,33 @@ pub data Route { flips: List<Flip>, end: List<Int> }
 // Returns the shortest route that ends by flipping the target. There is none if the target waits
 // for the border, which never moves.
 pub fn force(mesh: Mesh, start: [Int], target: Size, direction: Direction) -> Route? {
-  proved require heights.fit(mesh, start)
+  proved require heights.fit(mesh, start), target < start.size
+  claim if result is some(found) {
+    is_forced(mesh, start, target, direction, found.flips, found.end)
+      and heights.may_flip(mesh, found.end, target, direction.reversed())
+  }
+
+  claim every goal: List<Int> {
+    if result is none and heights.fit(mesh, goal) and heights.share_border(mesh, goal, start) {
+      progress(start, goal, target, direction) <= 0
+    }
+  }
 
   var current = copy start, flips = List<Flip>()
   var waiting: List<Size> = [target]
   while current[target] == start[target] {
+    invariant is_forced(mesh, start, target, direction, flips, current)
+    invariant every node in waiting { is_needed(mesh, start, target, direction, node) }
+    invariant current[target] == start[target]
+      or heights.may_flip(mesh, current, target, direction.reversed())
+
     node = waiting.pop() else panic("the target is waiting until it has flipped")
     if not mesh.is_inner(node) { return none }
     if current[node] != start[node] { continue }
+    spec earlier = current
     if heights.try_flip(mesh, edit current, node, direction) {
+      proof one_more_is_forced(mesh, start, target, direction, flips, earlier, node)
+      proof flip_can_be_undone(mesh, earlier, node, direction)
       flips.push(Flip { at: mesh.points[node], direction })
       continue
     }
@@ -31,7 +52,11 @@ pub fn force(mesh: Mesh, start: [Int], target: Size, direction: Direction) -> Ro
     // has its links searched once.
     waiting.push(node)
     for link in mesh.links[node].items() {
-      if awaited(start, node, link, direction) is some(other) { waiting.push(other) }
+      invariant every each in waiting { is_needed(mesh, start, target, direction, each) }
+
+      other = awaited(start, node, link, direction) else continue
+      proof awaited_is_needed(mesh, start, target, direction, node, link)
+      waiting.push(other)
     }
   }
 

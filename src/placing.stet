@@ -4,23 +4,46 @@
 // route to a covering that has the tile does one or the other, so the nearest is where forcing one
 // of those two flips leads. If neither can be forced, no covering has the tile.
 
+part proofs/placing
+
+import ./extremes { Extremes }
 import ./flipping { Flip }
 import ./forcing { Route }
-import ./heights
-import ./mesh { Mesh }
+import ./grid { Tile }
+import ./heights { Direction }
+import ./mesh { Mesh, one_side_leads_to }
+import ./peeling
+import ./route
+import ./thurston
 
 // Joins two faces that touch, and returns the flips that it made. If no covering joins them, it
 // returns none and changes nothing.
 pub fn join(mesh: Mesh, edit surface: List<Int>, face: Size, other: Size) -> List<Flip>? {
   proved require heights.fit(mesh, surface), face < mesh.faces.size
+  claim heights.fit(mesh, surface) and heights.share_border(mesh, surface, old surface)
+  claim if result is some(flips) { is_nearest(mesh, old surface, face, other, flips, surface) }
+  claim if result is none {
+    surface == old surface and are_never_joined(mesh, surface, face, other)
+  }
 
   if heights.partner(mesh, surface, face) == other { return [] }
+  proof mate_is_across(mesh, face, other)
 
   // Faces that touch are only not across a side from each other if a wall is between them.
   side = try mesh.faces[face].across[..mesh.grid.side_count].find(other)
   (from, to) = mesh.ends(face, side)
   raised = forcing.force(mesh, surface, from, :up)
   lowered = forcing.force(mesh, surface, to, :down)
+  proof routes_keep_the_border(mesh, surface)
+  proof one_end_moves(mesh, surface, face, side, other)
+  if raised is some(up) {
+    proof forced_is_nearest(mesh, surface, face, side, other, :up, up)
+  }
+
+  if lowered is some(down) {
+    proof forced_is_nearest(mesh, surface, face, side, other, :down, down)
+  }
+
   Route { flips, end } = try shorter(raised, lowered)
   surface = end
   flips

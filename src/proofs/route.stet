@@ -1,7 +1,7 @@
 part of route
 
 // How far apart two lists of heights are, in total over their first count nodes.
-spec fn gap(a: [Int], b: [Int], count: Int) -> Int {
+pub spec fn gap(a: [Int], b: [Int], count: Int) -> Int {
   claim result >= 0 and (a != b or result == 0)
 
   if count <= 0 { return 0 }
@@ -17,7 +17,7 @@ pub spec fn fewest_flips(mesh: Mesh, start: [Int], goal: [Int]) -> Int {
   gap(start, goal, goal.size) / mesh.grid.side_count
 }
 
-proof fn one_gap_changes(
+pub proof fn one_gap_changes(
   mesh: Mesh,
   start: [Int],
   goal: [Int],
@@ -48,7 +48,7 @@ proof fn no_flip_gains_more(mesh: Mesh, start: [Int], flips: [Flip], goal: [Int]
   }
 }
 
-proof fn one_more_flip(
+pub proof fn one_more_flip(
   mesh: Mesh,
   start: [Int],
   flips: [Flip],
@@ -68,7 +68,7 @@ proof fn one_more_flip(
 
 // Whether each node is a whole number of flips from its goal, so that no flip can overshoot. Flips
 // don't change that, so it holds all the way along a sequence that arrives.
-spec fn are_in_step(mesh: Mesh, start: [Int], goal: [Int]) -> Bool {
+pub spec fn are_in_step(mesh: Mesh, start: [Int], goal: [Int]) -> Bool {
   every node in 0..goal.size { gap_at(start, goal, node) % mesh.grid.side_count == 0 }
 }
 
@@ -83,4 +83,38 @@ proof fn flip_gains_one(mesh: Mesh, start: [Int], goal: [Int], node: Int, direct
   }
 
   one_gap_changes(mesh, start, goal, node, direction, goal.size)
+}
+
+// Each flip keeps the border, and moves one height by one step.
+pub proof fn flips_go_step_by_step(mesh: Mesh, start: [Int], flips: [Flip], count: Int) {
+  require 0 <= count <= flips.size
+
+  spec end = played(mesh, start, flips, count)
+  claim heights.share_border(mesh, end, start) and are_in_step(mesh, end, start)
+  claim gap(end, start, start.size) <= count * mesh.grid.side_count
+
+  if count > 0 {
+    flips_go_step_by_step(mesh, start, flips, count - 1)
+    (flip, earlier) = (flips[count - 1], played(mesh, start, flips, count - 1))
+    if flipping.node_at(mesh, flip.at) is some(node) {
+      one_gap_changes(mesh, earlier, start, node, flip.direction, start.size)
+    }
+  }
+}
+
+// Whether each of the middle heights lies between the start's and the goal's.
+pub spec fn is_on_the_way(start: [Int], middle: [Int], goal: [Int]) -> Bool {
+  middle.size == start.size and goal.size == start.size and every node in 0..start.size {
+    start[node] <= middle[node] <= goal[node] or goal[node] <= middle[node] <= start[node]
+  }
+}
+
+pub proof fn goal_is_farther(start: [Int], middle: [Int], goal: [Int], count: Int) {
+  require is_on_the_way(start, middle, goal), 0 <= count <= start.size
+  claim gap(middle, start, count) <= gap(goal, start, count)
+  claim if gap(middle, start, count) == gap(goal, start, count) {
+    every node in 0..count { middle[node] == goal[node] }
+  }
+
+  if count > 0 { goal_is_farther(start, middle, goal, count - 1) }
 }
