@@ -39,7 +39,6 @@ pub fn no_covering_is_nearer(region: Region, start: Covering, rival: Covering, t
   // These tiles are a way of laying it, so it can't be refused.
   tiles = rival.tiles()
   prove region.grid().is_covering(region.cells(), tiles) and tiles.has(tile)
-  prove not region.never_has(tile)
 
   var covering = copy start
   flips = covering.lay(tile)

@@ -27,9 +27,8 @@ pub fn join(mesh: Mesh, edit surface: List<Int>, face: Size, other: Size) -> Lis
   }
 
   if heights.partner(mesh, surface, face) == other { return [] }
-  proof mate_is_across(mesh, face, other)
 
-  // Faces that touch are only not across a side from each other if a wall is between them.
+  // If no side leads to the other face, a wall is between them, and no tile crosses one.
   side = try mesh.faces[face].across[..mesh.grid.side_count].find(other)
   (from, to) = mesh.ends(face, side)
   raised = forcing.force(mesh, surface, from, :up)

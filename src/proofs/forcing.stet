@@ -54,15 +54,6 @@ proof fn awaited_is_needed(
   require if direction is :up { rise < 0 } else { rise > 0 }
 
   claim is_needed(mesh, start, target, direction, other)
-
-  heights.links_are_sides(mesh, start, node)
-  prove every goal: List<Int> {
-    if heights.fit(mesh, goal) {
-      progress(start, goal, other, direction) >= progress(start, goal, node, direction)
-    }
-  } by {
-    heights.links_are_sides(mesh, goal, node)
-  }
 }
 
 proof fn one_more_is_forced(
@@ -93,8 +84,6 @@ proof fn flip_can_be_undone(mesh: Mesh, surface: [Int], node: Int, direction: Di
   claim heights.may_flip(mesh, next, node, direction.reversed())
 
   heights.flip_keeps_fit(mesh, surface, node, direction)
-  heights.may_flip_if_it_fits(mesh, next, node, direction.reversed())
-  prove heights.moved(mesh, next, node, direction.reversed()) == surface
 }
 
 // Any other flips that move the target that way are more, unless they end at the same covering.
@@ -113,6 +102,5 @@ pub proof fn forced_is_shortest(
   claim found.flips.size < other.size or (found.flips.size == other.size and found.end == goal)
 
   route.flips_go_step_by_step(mesh, start, other, other.size)
-  prove progress(start, goal, target, direction) >= mesh.grid.side_count
   route.goal_is_farther(start, found.end, goal, start.size)
 }

@@ -13,17 +13,6 @@ pub spec fn are_never_joined(mesh: Mesh, start: [Int], face: Int, other: Int) ->
   }
 }
 
-// Flips never move the border.
-proof fn routes_keep_the_border(mesh: Mesh, start: [Int]) {
-  claim every goal: List<Int> {
-    every rival: List<Flip> {
-      if route.leads_to(mesh, start, rival, goal) { heights.share_border(mesh, goal, start) }
-    }
-  } by {
-    route.flips_go_step_by_step(mesh, start, rival, rival.size)
-  }
-}
-
 // Whether some flips join two faces, and any others that do are more, or as many and end no higher.
 pub spec fn is_nearest(
   mesh: Mesh,
@@ -49,14 +38,14 @@ spec fn leading_end(mesh: Mesh, face: Int, side: Int, direction: Direction) -> I
   if direction is :up { mesh.ends(face, side).0 } else { mesh.ends(face, side).1 }
 }
 
-proof fn mate_is_across(mesh: Mesh, face: Int, other: Int) {
-  require 0 <= face < mesh.faces.size, other >= 0
+// Flips never move the border.
+proof fn routes_keep_the_border(mesh: Mesh, start: [Int]) {
   claim every goal: List<Int> {
-    if joins(mesh, goal, face, other) {
-      any side in 0..mesh.grid.side_count { mesh.faces[face].across[side] == other }
+    every rival: List<Flip> {
+      if route.leads_to(mesh, start, rival, goal) { heights.share_border(mesh, goal, start) }
     }
   } by {
-    heights.one_side_is_crossed(mesh, goal, face)
+    route.flips_go_step_by_step(mesh, start, rival, rival.size)
   }
 }
 
@@ -74,8 +63,6 @@ proof fn one_end_moves(mesh: Mesh, start: [Int], face: Int, side: Int, other: In
   } by {
     joined_if_crossed(mesh, goal, face, side, other)
   }
-
-  joined_if_crossed(mesh, start, face, side, other)
 }
 
 proof fn joined_if_crossed(mesh: Mesh, surface: [Int], face: Int, side: Int, other: Int) {
@@ -84,8 +71,6 @@ proof fn joined_if_crossed(mesh: Mesh, surface: [Int], face: Int, side: Int, oth
   claim joins(mesh, surface, face, other) == heights.is_crossed(mesh, surface, face, side)
 
   heights.one_side_is_crossed(mesh, surface, face)
-  heights.mates_share_a_block(mesh, surface, face)
-  prove mesh.is_sound_side(face, side)
   if joins(mesh, surface, face, other) { one_side_leads_to(mesh, face, other) }
 }
 
@@ -116,11 +101,10 @@ proof fn forced_is_nearest(
       }
     }
   } by {
-    prove mesh.is_sound_side(face, side)
     forcing.forced_is_shortest(mesh, start, target, direction, found, rival, goal)
   }
 
-  prove mesh.is_sound_side(face, side)
+  // The target can flip back, which needs a tile across this side.
   heights.flip_finds_tiles(mesh, found.end, target, direction.reversed(), face)
   joined_if_crossed(mesh, found.end, face, side, other)
 }

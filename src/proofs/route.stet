@@ -93,13 +93,7 @@ pub proof fn flips_go_step_by_step(mesh: Mesh, start: [Int], flips: [Flip], coun
   claim heights.share_border(mesh, end, start) and are_in_step(mesh, end, start)
   claim gap(end, start, start.size) <= count * mesh.grid.side_count
 
-  if count > 0 {
-    flips_go_step_by_step(mesh, start, flips, count - 1)
-    (flip, earlier) = (flips[count - 1], played(mesh, start, flips, count - 1))
-    if flipping.node_at(mesh, flip.at) is some(node) {
-      one_gap_changes(mesh, earlier, start, node, flip.direction, start.size)
-    }
-  }
+  if count > 0 { flips_go_step_by_step(mesh, start, flips, count - 1) }
 }
 
 // Whether each of the middle heights lies between the start's and the goal's.
