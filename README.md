@@ -1,6 +1,6 @@
 # tilings
 
-A Stet package that covers a region of squares with dominoes, or a region of triangles with lozenges. The region may have holes, such as a room's pillars. The package finds the lowest and highest coverings, their height maps and the tiles that all coverings share. It also shuffles a covering by flips, finds a shortest flip sequence between two, and draws exactly uniform samples.
+A Stet package that covers a region of squares with dominoes, or a region of triangles with lozenges. The region may have holes, such as a room's pillars. The package finds the lowest and highest coverings, their height maps and the tiles that all coverings share. It also shuffles a covering by flips, finds a shortest flip sequence between two, lays a tile where you want one, and draws exactly uniform samples.
 
 Add it to your project with `stet add PATH/TO/THIS/FOLDER floors/tilings`.
 
@@ -59,11 +59,35 @@ Each corner has a height. Going clockwise around a dark cell, it rises by 1 alon
 | `covering.lifted_by(flip)` | The tiles that a possible flip would lift |
 | `covering.shuffle(edit rng, sweeps)` | Tries a random flip at each inner point and each ring, that many times |
 | `covering.flips_to(goal)`, `distance_to(goal)` | A shortest flip sequence, and its length |
+| `covering.lay(tile)` | Lays that tile by as few flips as possible, and returns them |
 | `grid.outline(tile)`, `corners(cell)` | Points for drawing. `outline` panics if the tile's cells aren't neighbors |
 
 After an unmet sample, try the **same** seed with a higher limit. Keeping only the seeds that were quick favors some coverings. A sample is as uniform as the numbers behind it, which come from a 64-bit seed and the generator in `random`. Where coverings outnumber the 2^64 seeds, as they do on an Aztec diamond of order 11, some never come up.
 
 A region of a million cells without holes is covered in about a second. The time for an exact sample depends on the shape. On an Aztec diamond it grows with about the square of the area: order 50 (5,100 cells) took 1 to 2 seconds, and order 100 (20,200 cells) took 15. On a long, thin hexagon it grows with the cube: `hexagon(1, 1, 5000)` (20,002 cells) took 4 to 9 minutes. Pass `max_sweeps` if you can't wait.
+
+## Laying a tile by hand
+`covering.lay(Tile(a, b))` puts a tile on two neighboring cells, in either order, whatever lies on them now. The other tiles make way by as few flips as possible, and a ring counts as one. Of two results that are equally near, you get the higher. The flips are returned in an order in which they can be played, and the same request always gives the same list. It's empty if the tile was there already. The tile isn't pinned, so later flips, shuffles and tiles may lift it.
+
+```stet
+import floors/tilings { Cell, Region, Tile }
+import floors/tilings/shapes
+
+fn main() {
+  region = Region(:squares, shapes.rectangle(6, 6))
+  var floor = region.lowest()
+  flips = floor.lay(Tile(Cell { x: 0, y: 0 }, Cell { x: 0, y: 1 }))
+  Console.print("the others made way by {flips.size} flips")
+
+  // To undo it, make the reverse of each flip, last first.
+  for flip in flips.reversed() { floor.flip(flip.reversed()) }
+  Console.print("back where it started: {floor == region.lowest()}")
+}
+```
+
+A call that fails changes nothing. It fails with `not_neighbors` or `outside` as `covering(tiles)` does. **It fails with `ImpossibleTile` if no covering has that tile,** because the other cells couldn't be covered around it. The middle two cells of a 4 by 1 strip are such a tile, and so is any that would lift a frozen one.
+
+A thousand random tiles on a shuffled 300 by 300 floor take about 0.05 seconds in all. On a million cells, one takes 1 to 3 ms on average, and the slowest that was seen took 16.
 
 ## Holes
 **Rings.** A loop is a closed chain of neighboring cells in which every second link is a tile. It's tight if no covering has a tile that leaves one of its cells on its inner side. A flip turns a tight loop, by laying tiles on its other links. A ring is a tight loop around a hole, and it's listed, made, reversed and counted like any other flip. A flip is named by the first grid point, in reading order, inside the line through its cells' centers. Flipping up raises its own piece's heights inside that line, by 4 on squares and 3 on triangles.
@@ -85,7 +109,7 @@ A ring can only turn when all of its tiles are in line, which is rare around a l
 **So around a large hole, always pass `max_sweeps`.** An unmet sample is a proper covering, and may do as a design, but it's biased toward the lowest. A shuffle has the same trouble, and seldom turns that ring, so for variety start it from different points along `lowest().flips_to(highest())`. You can also open the hole. Take any covering's tiles along a path from the hole to the outside, remove their cells, sample what's left and put those tiles back. That sample is uniform only among the coverings that have those tiles.
 
 ## What's proved
-These hold for every call that returns, with holes or without. None says that a call won't panic, or that a sample's runs will ever meet. "Every covering" means every way of laying tiles on the region: it's proved that each has exactly one `Covering`, which is Thurston's theorem.
+These hold for every call that returns, with holes or without. None says that a call won't panic, that its search will end, or that a sample's runs will ever meet. "Every covering" means every way of laying tiles on the region: it's proved that each has exactly one `Covering`, which is Thurston's theorem.
 - A region is refused only if it has no covering. That rests on a check of its bottleneck, which is made on every call.
 - The `tiles()` of any covering cover each of the region's cells exactly once, and each tile is two neighbors inside it. That stays so after any flip or shuffle. `tile_at` returns the one on your cell.
 - `covering(tiles)` accepts your tiles exactly when they cover the region, and returns a covering of just those tiles. If it refuses them, the tile or cell that it names has the fault that it says.
@@ -94,10 +118,12 @@ These hold for every call that returns, with holes or without. None says that a 
 - Every covering's heights lie between the lowest's and the highest's. That's about the heights that are stored, and how `height_map` and `corners_of` get theirs from those is only tested. A region with holes stores one for each inner point and ring that can move, and leaves out what's added by any ring that carries it along.
 - `frozen_tiles()` has exactly the tiles that every covering has, each once. `frozen_areas()` has the same tiles, and how it groups them is only tested.
 - Each flip from `flips_to` succeeds in its turn, and the last leaves the covering that you asked for. No sequence is shorter, and `distance_to` is its length. That the search gets that far is checked on every call.
+- After `lay`, the covering has your tile. The flips that it returns can be played on the covering as it was, and leave it as it is now. No fewer flips lead to a covering with that tile, and any that as many lead to is nowhere higher, by its stored heights.
+- `lay` fails only if no covering has your tile, and then changes nothing. If it says that the cells aren't neighbors or that one is outside, that's so, and it only fails with `ImpossibleTile` for two neighbors in the region.
 - A sample is labeled uniform only if the seed's last sweeps, no more of them than your limit, lead from every covering to that one, the lowest and highest included. It's labeled unmet only if those two are still apart at your limit, and then holds the lower run's covering.
 - A sweep tries a flip at every inner point and ring that has a stored height, and each reads a random bit of its own. A shuffle draws new numbers for each sweep. Each sweep of a sample has its own stream of the seed, which is the same in every run. That all this makes samples uniform is Propp and Wilson's theorem, which isn't proved here, and nor is anything about the generator's quality.
 
-The claims are on the calls in tilings.stet, and proved.stet has two that take several calls.
+The claims are on the calls in tilings.stet, and proved.stet has four that take several calls.
 
 ## What's checked on every call
 A mistake in these would panic, and not give a wrong answer. The proofs above rely on the first two.
@@ -110,6 +136,7 @@ A mistake in these would panic, and not give a wrong answer. The proofs above re
 The tests compare the package with a search that lists all the coverings of small regions, with holes and without, on every side of the origin. They also run it on winding regions, on a few very large ones, and at the ends of the coordinates.
 - Nothing panics on valid input, including the checks above. So it's only tested that every region that can be covered is accepted, and that flips reach every covering.
 - Around holes, the flips are exactly the tight loops, have the names given above, and raise just their own piece's heights inside them. Seams run and jump as described.
+- `lay` always ends. It gives the same flips whichever cell comes first, and names the same fault as `covering(tiles)`. Around holes, its choice between two equally near results is also the higher in `height_map()`.
 - Regions without holes get the same coverings, heights, samples, shuffles, flip sequences and bottlenecks as before the package took holes. That's tested on a diamond, a hexagon and some hundreds of small regions.
 - Two coverings count as being of the same region exactly when their grids and cells are the same.
 - Samples come out equally often on small regions, including all 1,444 coverings around one pillar. On larger ones, 150 separate rooms are independent of each other, and a diamond and a hexagon with over 160 inner points each have the means and variances that are known exactly.
