@@ -15,6 +15,13 @@ fn check_accepted(region: Region, tiles: [Tile]) {
   var walker = region.highest()
   for flip in walker.flips_to(covering) { walker.flip(flip) }
   expect walker == covering
+
+  // The known covering has each of these tiles, so none is refused or is farther away than it.
+  var touched = region.lowest()
+  for tile in tiles {
+    farthest = touched.distance_to(covering)
+    expect touched.lay(tile).size <= farthest and touched.tile_at(tile.dark) == tile
+  }
 }
 
 test "a region that's made of tiles is never refused" (grid: Grid, seed: u64) {
