@@ -109,25 +109,31 @@ A ring can only turn when all of its tiles are in line, which is rare around a l
 **So around a large hole, always pass `max_sweeps`.** An unmet sample is a proper covering, and may do as a design, but it's biased toward the lowest. A shuffle has the same trouble, and seldom turns that ring, so for variety start it from different points along `lowest().flips_to(highest())`. You can also open the hole. Take any covering's tiles along a path from the hole to the outside, remove their cells, sample what's left and put those tiles back. That sample is uniform only among the coverings that have those tiles.
 
 ## What's proved
-These hold for every call that returns, with holes or without. None says that a call won't panic, that its search will end, or that a sample's runs will ever meet. "Every covering" means every way of laying tiles on the region: it's proved that each has exactly one `Covering`, which is Thurston's theorem.
+These hold for every call that returns, with holes or without. "Every covering" means every way of laying tiles on the region: it's proved that each has exactly one `Covering`, which is Thurston's theorem. The rules share three gaps:
+- None says that a call will end or won't panic, or that a sample's runs will ever meet.
+- They're about the heights that a covering stores. Without holes, that's one for each corner. With holes, it's one for each inner point or ring that can move, measured from any ring that carries it along. That `height_map` and `corners_of` report the right heights from those is only tested.
+- In them, a flip is a move of one stored height, up or down, that leaves a covering. Around holes, it's only tested that those moves are the tight loops described above.
+
+The rules are:
 - A region is refused only if it has no covering. That rests on a check of its bottleneck, which is made on every call.
 - The `tiles()` of any covering cover each of the region's cells exactly once, and each tile is two neighbors inside it. That stays so after any flip or shuffle. `tile_at` returns the one on your cell.
 - `covering(tiles)` accepts your tiles exactly when they cover the region, and returns a covering of just those tiles. If it refuses them, the tile or cell that it names has the fault that it says.
-- A flip succeeds exactly when `flips()` lists it, which is when it names an inner point or a ring whose stored height can move that way and leave a covering. It moves that stored height and no other. In a region without holes, it keeps every tile that doesn't touch its point. A flip that fails changes nothing.
-- `lifted_by` succeeds for just those flips, and has exactly the tiles that would be gone after the flip.
-- Every covering's heights lie between the lowest's and the highest's. That's about the heights that are stored, and how `height_map` and `corners_of` get theirs from those is only tested. A region with holes stores one for each inner point and ring that can move, and leaves out what's added by any ring that carries it along.
+- `flips()` lists every possible flip, and `flip` succeeds for just those. A flip moves its own height and no other. In a region without holes, it keeps every tile that doesn't touch its point. A flip that fails changes nothing.
+- `lifted_by` succeeds for the same flips, and returns exactly the tiles that would be gone after the flip.
+- Every covering's heights lie between the lowest's and the highest's.
 - `frozen_tiles()` has exactly the tiles that every covering has, each once. `frozen_areas()` has the same tiles, and how it groups them is only tested.
-- Each flip from `flips_to` succeeds in its turn, and the last leaves the covering that you asked for. No sequence is shorter, and `distance_to` is its length. That the search gets that far is checked on every call.
-- After `lay`, the covering has your tile. The flips that it returns can be played on the covering as it was, and leave it as it is now. No fewer flips lead to a covering with that tile, and any that as many lead to is nowhere higher, by its stored heights.
-- `lay` fails only if no covering has your tile, and then changes nothing. If it says that the cells aren't neighbors or that one is outside, that's so, and it only fails with `ImpossibleTile` for two neighbors in the region.
-- A sample is labeled uniform only if the seed's last sweeps, no more of them than your limit, lead from every covering to that one, the lowest and highest included. It's labeled unmet only if those two are still apart at your limit, and then holds the lower run's covering.
-- A sweep tries a flip at every inner point and ring that has a stored height, and each reads a random bit of its own. A shuffle draws new numbers for each sweep. Each sweep of a sample has its own stream of the seed, which is the same in every run. That all this makes samples uniform is Propp and Wilson's theorem, which isn't proved here, and nor is anything about the generator's quality.
+- Each flip from `flips_to` succeeds in its turn. No sequence is shorter, and `distance_to` is its length. That it ends at the covering that you asked for is checked on every call.
+- After `lay`, the covering has your tile. The flips that it returns can be played on the covering as it was, and leave it as it is now. No covering with that tile was fewer flips away, and of those that were equally near, you get the highest.
+- `lay` fails only if no covering has your tile, and then changes nothing. The reason that it gives is true, and is `ImpossibleTile` only for two neighbors inside the region.
+- A sample is labeled uniform only if the runs from every covering, the lowest and highest included, end at that one within your limit. It's labeled unmet only if the runs from those two are still apart at your limit, and then holds the lower run's covering.
+- A sweep tries a flip at every inner point and ring that can move, and each reads a random bit of its own. A shuffle draws new numbers for each sweep. Each sweep of a sample has its own stream of the seed, which is the same in every run. That all this makes samples uniform is Propp and Wilson's theorem, which isn't proved here. Nor is anything about the generator's quality, or how well a shuffle mixes.
 
 The claims are on the calls in tilings.stet, and proved.stet has four that take several calls.
 
 ## What's checked on every call
-A mistake in these would panic, and not give a wrong answer. The proofs above rely on the first two.
-- When a region is made, its layout and its lowest and highest heights are checked, and it's checked in a second way to have no hole that was missed. A region with holes is divided along the sides that no tile can cross. Those walls are checked, and it's proved that walls which pass rule out no covering.
+The proofs above rely on all of these checks. A mistake in the work that they check would panic, and not give a wrong answer.
+- When a region is made, its layout and its lowest and highest heights are checked, and so is that no hole was missed.
+- A region with holes is divided along the sides that no tile can cross. Those walls are checked, and it's proved that walls which pass rule out no covering.
 - The search for a flip sequence is checked to have arrived.
 - Before a region is refused with `no_covering`, its bottleneck is checked against your cells. It's proved that the one you're given has passed, and that this rules out every covering.
 - Before a region is treated as having a hole, a cell is checked to be missing, with a chain of your cells around it. It's proved that no region without such a cell is treated that way.
