@@ -1,7 +1,7 @@
 # Notes
 
 ## Open questions about the spec
-- **What should happen to a tile that no covering has?** The ticket on laying a tile says that it goes on any two neighboring cells. But some tiles leave a rest that can't be covered, such as the middle two cells of a 4 by 1 strip, or any tile that would displace a frozen one. Laying one would break rule 1, so `lay` fails with `ImpossibleTile` and changes nothing. Every other tile is laid.
+None.
 
 ## Rules that must always hold
 1. Every cell is covered exactly once, by a tile that lies inside my region, after every flip.
@@ -15,7 +15,7 @@
 9. A region without holes gets the answers that it got before the package took holes, including the samples and shuffles that come from the same random numbers.
 10. Once my tile has been laid, the covering has it, and no covering that has it was fewer flips away. Of two that are equally near, I get the higher.
 11. The flips that laying a tile returns, played on the covering as it was, leave the covering as it is now.
-12. A tile on two neighboring cells of my region is refused only when no covering has it. A call that fails to lay a tile changes nothing.
+12. A tile on two neighboring cells of my region is refused exactly when no covering has it. A call that fails to lay a tile changes nothing.
 
 ## Other rules that a user would notice
 - A cell that's listed twice counts once, and the order of the cells makes no difference.
