@@ -2,6 +2,15 @@
 
 import ./tilings { Covering, Region, Tile }
 
+// Rule 3: around holes, a sample that's given no limit is the one that the usual limit gives.
+pub fn holes_bring_a_limit(region: Region, seed: u64) -> Bool {
+  proved require not region.is_solid()
+  claim result
+
+  limit = max(1_000_000, 1_000_000_000 / region.cells().size)
+  region.sample(seed) == region.sample(seed, limit)
+}
+
 // Rule 4: however you lay tiles, they're accepted and lie between the lowest and the highest.
 pub fn any_tiles_lie_between(region: Region, tiles: [Tile]) -> ProofOnly<Bool> {
   proved require region.grid().is_covering(region.cells(), tiles)
