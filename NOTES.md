@@ -6,7 +6,7 @@ None.
 ## Rules that must always hold
 1. Every cell is covered exactly once, by a tile that lies inside my region, after every flip.
 2. Any region, with holes or without, is refused only when no covering exists.
-3. A sample is labeled uniform only when the runs from the lowest and the highest of all the region's coverings have met under coupling from the past.
+3. A sample is labeled uniform only when the runs from the lowest and the highest of all the region's coverings have met under coupling from the past. With holes and no limit given, it's the answer that I'd get with a limit of a million sweeps, or a billion divided by the number of cells, rounded down, if that's more.
 4. No covering is lower than the lowest, or higher than the highest, anywhere.
 5. The frozen tiles are exactly those that every covering has.
 6. Flips lead from any covering of my region to any other. A flip sequence can be played flip by flip, and ends at the covering that I asked for.
@@ -27,5 +27,6 @@ None.
 - The first corner of each piece, in reading order, has height 0. A point where the region is pinched has a height for each part that meets there.
 - Two coverings of a region list the same points in their height maps, in the same order.
 - Two coverings are of the same region if they have the same grid and cells, even if those came from separate calls.
+- The number of cells that sets a sample's limit is that of the whole region, including frozen cells and pieces without holes.
 - The same seed gives the same uniform sample, whatever limit it's reached under.
 - If a tile that I lay has several faults, I'm told the one that `covering(tiles)` would name: first that its cells don't share a side, then that its `dark` cell is outside, and then its `light` one.

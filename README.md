@@ -21,9 +21,15 @@ fn main() {
     Console.print("every covering joins {tile.dark} and {tile.light}")
   }
 
-  // Without a limit on sweeps, a sample is always uniform.
+  // Around holes, a sample may run out of sweeps. It's still a proper covering, but it's biased.
   seed = Random.bytes(8).load_le64(0)
-  :uniform(floor) = region.sample(seed) else panic("there was no limit")
+  floor = match region.sample(seed) {
+    :uniform(covering) => covering
+    :unmet(covering) => {
+      Console.print("not uniform: try seed {seed} again, with a higher max_sweeps")
+      covering
+    }
+  }
 
   var other = copy floor, rng = random.new(7)
   other.shuffle(edit rng, sweeps: 20)
@@ -51,7 +57,7 @@ Each corner has a height. Going clockwise around a dark cell, it rises by 1 alon
 | `Region(grid, cells)` | Fails with `no_covering` and a bottleneck: some cells that outnumber all their neighbors |
 | `region.lowest()`, `highest()` | The two extreme coverings |
 | `region.frozen_tiles()`, `frozen_areas()` | The tiles that all coverings share, as one list or in patches |
-| `region.sample(seed, max_sweeps)` | `:uniform(covering)`, or `:unmet(covering)` if the optional limit came first |
+| `region.sample(seed, max_sweeps)` | `:uniform(covering)`, or `:unmet(covering)` if the limit on sweeps came first |
 | `region.covering(tiles)` | A covering of your own design |
 | `covering.tiles()`, `tile_at(cell)` | Its tiles |
 | `covering.height_map()`, `corners_of(cell)` | Its heights |
@@ -61,6 +67,8 @@ Each corner has a height. Going clockwise around a dark cell, it rises by 1 alon
 | `covering.flips_to(goal)`, `distance_to(goal)` | A shortest flip sequence, and its length |
 | `covering.lay(tile)` | Lays that tile by as few flips as possible, and returns them |
 | `grid.outline(tile)`, `corners(cell)` | Points for drawing. `outline` panics if the tile's cells aren't neighbors |
+
+**A sample's limit.** A `max_sweeps` that you give is used as it is, however high or low. If you give none, a region without holes has no limit, so its sample is always uniform. A region with holes then gets a million sweeps, or a billion divided by its number of cells, rounded down, if that's more. That's 1,302,083 for 768 cells, and the answer is just what you'd get by giving that limit. It limits sweeps and not time: running out takes 10 to 20 seconds on a thousand cells, and longer in proportion on more.
 
 After an unmet sample, try the **same** seed with a higher limit. Keeping only the seeds that were quick favors some coverings. A sample is as uniform as the numbers behind it, which come from a 64-bit seed and the generator in `random`. Where coverings outnumber the 2^64 seeds, as they do on an Aztec diamond of order 11, some never come up.
 
@@ -125,10 +133,11 @@ The rules are:
 - Each flip from `flips_to` succeeds in its turn. No sequence is shorter, and `distance_to` is its length. That it ends at the covering that you asked for is checked on every call.
 - After `lay`, the covering has your tile. The flips that it returns can be played on the covering as it was, and leave it as it is now. No covering with that tile was fewer flips away, and of those that were equally near, you get the highest.
 - `lay` fails only if no covering has your tile, and then changes nothing. The reason that it gives is true, and is `ImpossibleTile` only for two neighbors inside the region.
-- A sample is labeled uniform only if the runs from every covering, the lowest and highest included, end at that one within your limit. It's labeled unmet only if the runs from those two are still apart at your limit, and then holds the lower run's covering.
+- A sample is labeled uniform only if the runs from every covering, the lowest and highest included, end at that one within the limit. It's labeled unmet only if the runs from those two are still apart at the limit, and then holds the lower run's covering.
+- A limit that you give is the one that's used. If you give none, a region without holes is never unmet, and one in which a hole was found gets just the answer that the limit above would give. That holes are always found is checked on every call.
 - A sweep tries a flip at every inner point and ring that can move, and each reads a random bit of its own. A shuffle draws new numbers for each sweep. Each sweep of a sample has its own stream of the seed, which is the same in every run. That all this makes samples uniform is Propp and Wilson's theorem, which isn't proved here. Nor is anything about the generator's quality, or how well a shuffle mixes.
 
-The claims are on the calls in tilings.stet, and proved.stet has four that take several calls.
+The claims are on the calls in tilings.stet, and proved.stet has those that take several calls.
 
 ## What's checked on every call
 The proofs above rely on all of these checks. A mistake in the work that they check would panic, and not give a wrong answer.
@@ -144,6 +153,7 @@ The tests compare the package with a search that lists all the coverings of smal
 - Around holes, the flips are exactly the tight loops, have the names given above, and raise just their own piece's heights inside them. Seams run and jump as described.
 - `lay` always ends. It gives the same flips whichever cell comes first, and names the same fault as `covering(tiles)`. Around holes, its choice between two equally near results is also the higher in `height_map()`.
 - Regions without holes get the same coverings, heights, samples, shuffles, flip sequences and bottlenecks as before the package took holes. That's tested on a diamond, a hexagon and some hundreds of small regions.
+- A sample gets a limit that you didn't give exactly when its region has a hole.
 - Two coverings count as being of the same region exactly when their grids and cells are the same.
 - Samples come out equally often on small regions, including all 1,444 coverings around one pillar. On larger ones, 150 separate rooms are independent of each other, and a diamond and a hexagon with over 160 inner points each have the means and variances that are known exactly.
 - The order of each list, `Flip.reversed`, the shapes and the outlines are right. So are a cell's color, corners and neighbors, which the claims take from the same functions as the code.

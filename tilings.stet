@@ -68,6 +68,7 @@ DifferentRegions is Shown {
 pub type Region { mesh: Frozen<Mesh>, relief: Frozen<Relief>?, bounds: extremes.Extremes }
   claim @bounds.fit(@mesh)
   claim peeling.is_possible(@mesh)
+  claim @mesh.is_divided == (@relief is not none)
 
 // One way to cover a region. It shares the region's layout, so a copy only costs its heights.
 pub type Covering { mesh: Frozen<Mesh>, relief: Frozen<Relief>?, heights: List<Int> }
@@ -222,28 +223,32 @@ pub fn Region.frozen_areas(self) -> List<List<Tile>> {
 }
 
 // Draws a covering by coupling from the past, starting at most max_sweeps ago. That takes less than
-// six times as long as a shuffle of max_sweeps. Without a limit, it goes on until the runs meet.
+// six times as long as a shuffle of max_sweeps. If you give no limit, a region with holes gets a
+// million sweeps, or a billion divided by its number of cells if that's more. One without holes
+// goes on until the runs meet.
 //
 // After an unmet sample, try the same seed with a higher limit. Trying other seeds until one is
 // quick enough would favor the coverings that are quick to reach.
 pub fn Region.sample(self, seed: u64, max_sweeps: Size? = none) -> Sample {
+  claim if @is_solid() and max_sweeps is none { result is :uniform(_) }
   claim match result {
     :uniform(covering) | :unmet(covering) => @owns(covering)
   }
 
   claim if result is :uniform(covering) {
     any ago: Size {
-      ago <= (max_sweeps else ago) and @all_lead_to(covering, seed, ago)
+      ago <= (@sweep_limit(max_sweeps) else ago) and @all_lead_to(covering, seed, ago)
     }
   }
 
   claim if result is :unmet(covering) {
-    max_sweeps is some(limit)
+    @sweep_limit(max_sweeps) is some(limit)
       and covering.heights == coupling.outcome(@mesh, @bounds.lowest, seed, limit)
       and covering.heights != coupling.outcome(@mesh, @bounds.highest, seed, limit)
   }
 
-  coupling.Runs { low, high, sweeps } = coupling.couple(@mesh, @bounds, seed, max_sweeps)
+  coupling.Runs { low, high, sweeps } =
+    coupling.couple(@mesh, @bounds, seed, @sweep_limit(max_sweeps))
   covering = Covering { mesh: @mesh, relief: @relief, heights: low }
   if covering.heights != high { return :unmet(covering) }
 
@@ -256,6 +261,14 @@ pub fn Region.sample(self, seed: u64, max_sweeps: Size? = none) -> Sample {
   }
 
   :uniform(covering)
+}
+
+// Around holes, the runs may stay apart for longer than anyone can wait, even on a small floor.
+fn Region.sweep_limit(self, given: Size?) -> Size? {
+  claim if given is not none or @is_solid() { result == given }
+
+  if given is not none or @relief is none { return given }
+  max(1_000_000, 1_000_000_000 / @mesh.faces.size)
 }
 
 // Whether every covering of the region, started this many sweeps ago, is now the same one.

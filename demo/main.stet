@@ -65,7 +65,7 @@ fn main() -> u8 {
   (grid, cells) = plan(name, size) else return refuse(usage)
 
   region = Region(grid, cells) catch refusal { return refuse("{refusal}") }
-  :uniform(floor) = region.sample(seed) else panic("without a limit, the runs always meet")
+  :uniform(floor) = region.sample(seed) else panic("a floor without holes has no limit")
   Console.print(picture(region, floor.tiles()).xml())
   0
 }

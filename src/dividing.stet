@@ -17,6 +17,7 @@ part of mesh
 pub fn Mesh.divided(self, partners: [Size], blocks: [u32]) -> Mesh {
   proved require @is_sound()
   claim result.is_sound() and result.grid == @grid and result.cells() == @cells()
+  claim result.is_divided
 
   var faces = List.filled_by(@faces.size, number => @walled_face(number, partners, blocks))
   first_slots = join_borders(@grid, faces)

@@ -42,8 +42,8 @@ test "moving a region moves all of its answers with it" {
   expect away.frozen_tiles() == shift.tiles(home.frozen_tiles())
   expect away.frozen_areas() == home.frozen_areas().map(area => shift.tiles(area))
 
-  :uniform(here) = home.sample(1) else panic("there was no limit")
-  :uniform(there) = away.sample(1) else panic("there was no limit")
+  :uniform(here) = home.sample(1) else panic("the runs on so small a floor meet")
+  :uniform(there) = away.sample(1) else panic("the runs on so small a floor meet")
   expect there.tiles() == shift.tiles(here.tiles()) and away.covering(there.tiles()) == there
   expect there.flips() == shift.flips(here.flips())
   expect there.height_map()

@@ -8,7 +8,7 @@ import ./pillars { block, frame, less }
 import ./shuffling { chi_squared, expect_fair_and_independent, rooms }
 
 fn uniform(region: Region, seed: u64) -> Covering {
-  :uniform(covering) = region.sample(seed) else panic("there was no limit")
+  :uniform(covering) = region.sample(seed) else panic("the runs on these floors meet")
   covering
 }
 
