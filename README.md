@@ -63,7 +63,7 @@ Each corner has a height. Going clockwise around a dark cell, it rises by 1 alon
 | `covering.height_map()`, `corners_of(cell)` | Its heights |
 | `covering.flips()`, `flip(flip)` | Lists the possible flips, and makes one |
 | `covering.lifted_by(flip)` | The tiles that a possible flip would lift |
-| `covering.shuffle(edit rng, sweeps)` | Tries a random flip at each inner point and each ring, that many times |
+| `covering.shuffle(edit rng, sweeps)` | Tries a random flip at each inner point and each ring, that many times. On [some floors](#floors-that-stall) that doesn't mix it well |
 | `covering.flips_to(goal)`, `distance_to(goal)` | A shortest flip sequence, and its length |
 | `covering.lay(tile)` | Lays that tile by as few flips as possible, and returns them |
 | `grid.outline(tile)`, `corners(cell)` | Points for drawing. `outline` panics if the tile's cells aren't neighbors |
@@ -104,7 +104,19 @@ A thousand random tiles on a shuffled 300 by 300 floor take about 0.05 seconds i
 
 **Time.** A 300 by 300 floor with a hundred pillars is covered or refused in about 0.3 seconds. A million cells with holes took from 1 to 35 seconds. A 40 by 30 floor with four pillars of 2 by 2 is sampled in about 0.01 seconds.
 
-A ring can only turn when all of its tiles are in line, which is rare around a large hole. These are the times for a sample of a 60 by 60 floor with a square hole in its middle, over five seeds, with a limit of a million sweeps:
+## Floors that stall
+**A large hole, many small holes or a long thin wall can stall samples and shuffles,** on squares or on triangles. A ring can only turn when all of its tiles are in line, which is rare around a large or long hole. Small holes can be as bad when there are many. A stalled sample is unmet. A stalled shuffle gives no sign: its tiles move, but it stays on the side where it started.
+
+The table shows how many flips from the lowest covering five shuffles of 100,000 sweeps ended. Well-mixed ones would be alike, wherever they started. On each of these floors, samples with seeds 1 to 3 and no limit given were all unmet, after 11 to 66 seconds.
+
+| Floor | Shuffles of the lowest | Shuffles of the highest | The highest itself |
+|-|-|-|-|
+| 32 by 32, in panels of 4 by 4 that each lack their middle 2 by 2 | 506 to 563 | 923 to 978 | 1,480 |
+| 60 by 60, in panels of 3 by 3 that each lack their middle cell | 7,116 to 7,171 | 9,166 to 9,348 | 16,380 |
+| 40 by 30, less a wall from (5, 15) to (34, 15) | 2,231 to 2,460 | 2,700 to 3,013 | 5,315 |
+| On triangles, a hexagon with sides of 24, less a middle one with sides of 8 | 3,610 to 4,361 | 6,153 to 6,358 | 9,856 |
+
+These are the times for a sample of a 60 by 60 floor with just one square hole, in its middle, over five seeds:
 
 | Hole | Seconds |
 |-|-|
@@ -114,7 +126,31 @@ A ring can only turn when all of its tiles are in line, which is rare around a l
 | 12 by 12 | 5 to 20 |
 | 14 by 14, 20 by 20 or 30 by 30 | All five were unmet, after 28 to 38 |
 
-**So around a large hole, always pass `max_sweeps`.** An unmet sample is a proper covering, and may do as a design, but it's biased toward the lowest. A shuffle has the same trouble, and seldom turns that ring, so for variety start it from different points along `lowest().flips_to(highest())`. You can also open the hole. Take any covering's tiles along a path from the hole to the outside, remove their cells, sample what's left and put those tiles back. That sample is uniform only among the coverings that have those tiles.
+**To find out whether your floor stalls,** measure it, since you can't tell by looking. With one more row of cells all around, the 32 by 32 floor above is sampled in 0.01 seconds. Take ten samples, whose limit is the number of sweeps that you mean to shuffle by, and count the unmet ones:
+
+```stet
+fn unmet_of_ten(region: Region, sweeps: Size) -> Int {
+  List.filled_by(10, seed => region.sample(u64(seed), sweeps)).count(each => each is :unmet(_))
+}
+```
+
+If none is unmet, a shuffle that long has usually forgotten where it started. If some are, try ten times the sweeps, since a large floor needs more even without holes. On a plain 120 by 120 floor, all ten were unmet at 10,000 sweeps and none at 100,000. If they stay unmet for as long as you can wait, treat the floor as stalled. On each of the four floors above, all ten were unmet at both 10,000 and 100,000.
+
+**To get varied designs of a floor that stalls,** start each shuffle from a random point on the way from the lowest to the highest:
+
+```stet
+fn varied_design(region: Region, edit rng: random.Rng) -> Covering {
+  var design = region.lowest()
+  route = design.flips_to(region.highest())
+  for flip in route[..rng.below(route.size + 1)] { design.flip(flip) }
+  design.shuffle(edit rng, sweeps: 10_000)
+  design
+}
+```
+
+On each of the four floors, twenty such designs were all different, and fell on both sides: 5, 11, 8 and 14 of them were nearer the lowest than the highest. **They're varied, but not uniform.** Nor is an unmet sample, which is a proper covering but is biased toward the lowest. For a uniform one, keep its seed and raise the limit. The first floor's pattern at 28 by 28 is unmet with seed 1, and uniform with that seed and a limit of 5,000,000.
+
+If one large hole is the trouble, you can also open it. Take any covering's tiles along a path from the hole to the outside, remove their cells, sample what's left and put those tiles back. That sample is uniform only among the coverings that have those tiles.
 
 ## What's proved
 These hold for every call that returns, with holes or without. "Every covering" means every way of laying tiles on the region: it's proved that each has exactly one `Covering`, which is Thurston's theorem. The rules share three gaps:
@@ -154,6 +190,7 @@ The tests compare the package with a search that lists all the coverings of smal
 - `lay` always ends. It gives the same flips whichever cell comes first, and names the same fault as `covering(tiles)`. Around holes, its choice between two equally near results is also the higher in `height_map()`.
 - Regions without holes get the same coverings, heights, samples, shuffles, flip sequences and bottlenecks as before the package took holes. That's tested on a diamond, a hexagon and some hundreds of small regions.
 - A sample gets a limit that you didn't give exactly when its region has a hole.
+- The advice for floors that stall works on the four that are measured above. slow/mixing.stet tries it.
 - Two coverings count as being of the same region exactly when their grids and cells are the same.
 - Samples come out equally often on small regions, including all 1,444 coverings around one pillar. On larger ones, 150 separate rooms are independent of each other, and a diamond and a hexagon with over 160 inner points each have the means and variances that are known exactly.
 - The order of each list, `Flip.reversed`, the shapes and the outlines are right. So are a cell's color, corners and neighbors, which the claims take from the same functions as the code.

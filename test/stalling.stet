@@ -1,6 +1,6 @@
 // Floors whose holes stall samples and shuffles, for the scripts here and in slow/.
 import shapes
-import tilings { Region }
+import tilings { Cell, Region }
 
 // A square of 4 by 4 panels, each less its middle 2 by 2.
 pub fn panels(size: Size) -> Region {
@@ -23,6 +23,16 @@ pub fn cored_square(size: Size, core: Size) -> Region {
   cells = shapes.rectangle(size, size)
     .filter(cell => min(cell.x, cell.y) < rim or max(cell.x, cell.y) >= rim + core)
   Region(:squares, cells)
+}
+
+// A regular hexagon, less a smaller one in its middle.
+pub fn cored_hexagon(side: Size, core: Size) -> Region {
+  down = side - core
+  right = down + (side | 1) - (core | 1)
+  gaps = Set.of(shapes.hexagon(core, core, core))
+  cells = shapes.hexagon(side, side, side)
+    .filter(cell => not gaps.has(Cell { x: cell.x - right, y: cell.y - down }))
+  Region(:triangles, cells)
 }
 
 pub fn verify(what: Str, is_right: Bool) {
