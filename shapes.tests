@@ -3,6 +3,20 @@ test "a picture's spaces and dots are gaps, and any other character is a cell" {
   expect drawn("").is_empty()
 }
 
+// Returns the cells of some columns, in each of the first rows.
+fn columns(places: [Int], height: Size) -> List<Cell> {
+  List.filled_by(height, y => places.map(x => Cell { x, y })).flat_map(row => row)
+}
+
+test "a tab or a wide space is a gap of one column" {
+  blank = each("\t", "\u{a0}", "\u{3000}")
+  expect drawn("{blank}####\n{blank}####") == columns([1, 2, 3, 4], 2)
+  expect drawn("####{blank}\n####{blank}") == columns([0, 1, 2, 3], 2)
+  expect drawn("##{blank}##") == columns([0, 1, 3, 4], 1)
+}
+
+test "a middle dot is a cell" { expect drawn("#·.#") == columns([0, 1, 3], 1) }
+
 test "the shapes look as they should" {
   expect rectangle(3, 2) == drawn("###\n###")
   expect aztec_diamond(2) == drawn(".##.\n####\n####\n.##.")
