@@ -17,6 +17,21 @@ test "a tab or a wide space is a gap of one column" {
 
 test "a middle dot is a cell" { expect drawn("#·.#") == columns([0, 1, 3], 1) }
 
+// White_Space, from Unicode's PropList.txt.
+fn is_white_space(code: Int) -> Bool {
+  code is 0x9..=0xd | 0x20 | 0x85 | 0xa0 | 0x1680 | 0x2000..=0x200a
+    or code is 0x2028 | 0x2029 | 0x202f | 0x205f | 0x3000
+}
+
+test "every character but a line feed is one column, and only white space or a dot is a gap" {
+  (gap, cell) = (columns([0, 2], 1), columns([0, 1, 2], 1))
+  for code in 0..=0x10ffff {
+    mark = Char.of(u32(code)) else continue
+    if mark == '\n' { continue }
+    expect drawn("#{mark}#") == if is_white_space(code) or mark == '.' { gap } else { cell }
+  }
+}
+
 test "the shapes look as they should" {
   expect rectangle(3, 2) == drawn("###\n###")
   expect aztec_diamond(2) == drawn(".##.\n####\n####\n.##.")
