@@ -16,12 +16,14 @@ None.
 10. Once my tile has been laid, the covering has it, and no covering that has it was fewer flips away. Of two that are equally near, I get the higher.
 11. The flips that laying a tile returns, played on the covering as it was, leave the covering as it is now.
 12. A tile on two neighboring cells of my region is refused exactly when no covering has it. A call that fails to lay a tile changes nothing.
+13. White space in a picture is never a cell.
 
 ## Other rules that a user would notice
 - A cell that's listed twice counts once, and the order of the cells makes no difference.
 - A gap that opens to the outside, even through a single corner, isn't a hole.
 - Missing cells that touch, even at a single corner, are one hole.
 - Asking which tiles an impossible flip would lift fails as making it would, with `ImpossibleFlip`. A possible flip's tiles come in the reading order of their dark cells.
+- A picture's characters are Unicode code points. So a combining accent or a zero-width space is a cell, since neither is white space. A byte order mark at the very start is dropped.
 - The empty region has one covering, with no tiles.
 - Coordinates lie strictly between -2^62 and 2^62.
 - The first corner of each piece, in reading order, has height 0. A point where the region is pinched has a height for each part that meets there.

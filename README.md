@@ -50,6 +50,8 @@ The demo draws a random `diamond`, `square`, `hexagon` or `house`, given a size 
 ## Cells and heights
 On both grids, a `Cell` is a column x and a row y, with y growing downward. It's dark if x + y is even. A dark triangle points up, and a light one down. `shapes` lists the cells of a `rectangle`, an `aztec_diamond`, a `hexagon`, or a picture that you've `drawn`. A region may be in several pieces, may be pinched at corners, and may have holes of any number and shape, with other pieces inside them.
 
+In a picture, a full stop is a gap, and so is every character that Unicode counts as white space, such as a space, a tab or a no-break space. Any other is a cell, including a middle dot (`·`). Each character is one column wide, so **tabs aren't expanded.** A row ends at LF or CR LF.
+
 Each corner has a height. Going clockwise around a dark cell, it rises by 1 along each side, except the one that the cell's tile lies across. Most flips turn the two dominoes or three lozenges around a point, and change only that point's height. The others are rings, which go around holes.
 
 | Call | What it returns or does |
@@ -193,4 +195,5 @@ The tests compare the package with a search that lists all the coverings of smal
 - The advice for floors that stall works on the four that are measured above. slow/mixing.stet tries it.
 - Two coverings count as being of the same region exactly when their grids and cells are the same.
 - Samples come out equally often on small regions, including all 1,444 coverings around one pillar. On larger ones, 150 separate rooms are independent of each other, and a diamond and a hexagon with over 160 inner points each have the means and variances that are known exactly.
+- White space in a picture is never a cell. That's tested on every Unicode character.
 - The order of each list, `Flip.reversed`, the shapes and the outlines are right. So are a cell's color, corners and neighbors, which the claims take from the same functions as the code.

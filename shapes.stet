@@ -4,13 +4,14 @@ pub module
 
 import ./tilings { Cell }
 
-// Returns a cell for each character of a picture, other than a space or a dot. The first character
-// is at (0, 0). On triangles, that one points up, and the rest alternate along rows and columns.
+// Returns a cell for each character of a picture, other than Unicode's white space or a full stop.
+// Each character is one column wide, even a tab. The first is at (0, 0). On triangles, that one
+// points up, and the rest alternate along rows and columns.
 pub fn drawn(picture: Str) -> List<Cell> {
   var cells = List<Cell>()
   for y, line in picture.lines() {
     for x, mark in line.char_list() {
-      if mark is not ' ' | '.' { cells.push(Cell { x, y }) }
+      if not mark.is_space() and mark != '.' { cells.push(Cell { x, y }) }
     }
   }
 
