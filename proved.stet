@@ -1,6 +1,8 @@
 // Rules that take several calls to state. Each makes the calls that a user would.
 
-import ./tilings { Covering, Region, Tile }
+import bytes { Bytes }
+import json { Json }
+import ./tilings { Cell, Corner, Covering, Flip, Grid, Point, Region, Tile }
 
 // Rule 3: around holes, a sample that's given no limit is the one that the usual limit gives.
 pub fn holes_bring_a_limit(region: Region, seed: u64) -> Bool {
@@ -68,4 +70,28 @@ pub fn making_way_plays_back(region: Region, start: Covering, tile: Tile) -> Boo
   }
 
   covering == laid
+}
+
+// Rule 14: each of these, whatever it holds, reads back equal from either form.
+pub fn saved_values_read_back(
+  grid: Grid,
+  cell: Cell,
+  point: Point,
+  tile: Tile,
+  flip: Flip,
+  corner: Corner,
+) -> Bool {
+  claim result
+
+  reads_back(grid)
+    and reads_back(cell)
+    and reads_back(point)
+    and reads_back(tile)
+    and reads_back(flip)
+    and reads_back(corner)
+}
+
+fn reads_back<T: Json + Bytes<bytes.Anywhere> + Equal>(value: T) -> Bool {
+  json.try_decode<T>(json.encode(value)) == value
+    and bytes.try_decode<T>(bytes.encode(value)) == value
 }
