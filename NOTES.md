@@ -17,6 +17,7 @@ None.
 11. The flips that laying a tile returns, played on the covering as it was, leave the covering as it is now.
 12. A tile on two neighboring cells of my region is refused exactly when no covering has it. A call that fails to lay a tile changes nothing.
 13. White space in a picture is never a cell.
+14. A grid, cell, point, tile, flip or corner that I write as JSON or as bytes reads back equal. Reading a cell whose coordinates are out of range fails, and doesn't panic.
 
 ## Other rules that a user would notice
 - A cell that's listed twice counts once, and the order of the cells makes no difference.

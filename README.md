@@ -99,6 +99,29 @@ A call that fails changes nothing. It fails with `not_neighbors` or `outside` as
 
 A thousand random tiles on a shuffled 300 by 300 floor take about 0.05 seconds in all. On a million cells, one takes 1 to 3 ms on average, and the slowest that was seen took 16.
 
+## Saving a design
+A `Grid`, `Cell`, `Point`, `Tile`, `Flip` or `Corner` can be written as JSON or as Stet's bytes, alone or in a record of your own. To save a covering, save its grid, cells and tiles, and rebuild it from those.
+
+```stet
+import bytes { Bytes }
+import json { Json }
+import floors/tilings { Cell, Grid, Region, Tile }
+import floors/tilings/shapes
+
+data Design is Json, Bytes { grid: Grid, cells: List<Cell>, tiles: List<Tile> }
+
+fn main() {
+  floor = Region(:squares, shapes.rectangle(2, 2)).lowest()
+  text = json.encode(Design { grid: floor.grid(), cells: floor.cells(), tiles: floor.tiles() })
+
+  saved = json.decode<Design>(text)
+  restored = Region(saved.grid, saved.cells).covering(saved.tiles)
+  Console.print("the same floor: {restored == floor}")
+}
+```
+
+In JSON, a grid is `"squares"` or `"triangles"`, a tile is `{"dark":{"x":0,"y":0},"light":{"x":1,"y":0}}`, a flip is `{"at":{"x":1,"y":1},"direction":"up"}`, and a corner is `{"point":{"x":1,"y":0},"height":1}`. Reading a cell fails unless its coordinates lie strictly between -2^62 and 2^62.
+
 ## Holes
 **Rings.** A loop is a closed chain of neighboring cells in which every second link is a tile. It's tight if no covering has a tile that leaves one of its cells on its inner side. A flip turns a tight loop, by laying tiles on its other links. A ring is a tight loop around a hole, and it's listed, made, reversed and counted like any other flip. A flip is named by the first grid point, in reading order, inside the line through its cells' centers. Flipping up raises its own piece's heights inside that line, by 4 on squares and 3 on triangles.
 
@@ -174,6 +197,7 @@ The rules are:
 - A sample is labeled uniform only if the runs from every covering, the lowest and highest included, end at that one within the limit. It's labeled unmet only if the runs from those two are still apart at the limit, and then holds the lower run's covering.
 - A limit that you give is the one that's used. If you give none, a region without holes is never unmet, and one in which a hole was found gets just the answer that the limit above would give. That holes are always found is checked on every call.
 - A sweep tries a flip at every inner point and ring that can move, and each reads a random bit of its own. A shuffle draws new numbers for each sweep. Each sweep of a sample has its own stream of the seed, which is the same in every run. That all this makes samples uniform is Propp and Wilson's theorem, which isn't proved here. Nor is anything about the generator's quality, or how well a shuffle mixes.
+- Any grid, cell, point, tile, flip or corner that's written by itself, as JSON or as bytes, reads back equal.
 
 The claims are on the calls in tilings.stet, and proved.stet has those that take several calls.
 
@@ -195,5 +219,6 @@ The tests compare the package with a search that lists all the coverings of smal
 - The advice for floors that stall works on the four that are measured above. slow/mixing.stet tries it.
 - Two coverings count as being of the same region exactly when their grids and cells are the same.
 - Samples come out equally often on small regions, including all 1,444 coverings around one pillar. On larger ones, 150 separate rooms are independent of each other, and a diamond and a hexagon with over 160 inner points each have the means and variances that are known exactly.
+- A record of your own that holds the package's values reads back equal, JSON has the names given above, and a cell that's out of range is refused without a panic.
 - White space in a picture is never a cell. That's tested on every Unicode character.
 - The order of each list, `Flip.reversed`, the shapes and the outlines are right. So are a cell's color, corners and neighbors, which the claims take from the same functions as the code.

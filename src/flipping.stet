@@ -1,5 +1,7 @@
 // Flips as a user sees them, named by a point and not by a node.
 
+import bytes { Bytes }
+import json { Json }
 import ./grid { Point, Tile }
 import ./heights { Direction }
 import ./mesh { Mesh }
@@ -7,7 +9,7 @@ import ./mesh { Mesh }
 // Turns a tight loop: the two dominoes or three lozenges around a point, or a ring of tiles around
 // a hole. It's named by the first point inside the loop, in reading order. It raises or lowers its
 // own piece's heights inside the loop, by 4 among squares and by 3 among triangles, and no others.
-pub data Flip { at: Point, direction: Direction }
+pub data Flip is Json, Bytes { at: Point, direction: Direction }
 
 // Returns the flip that undoes this one.
 pub fn Flip.reversed(self) -> Flip { Flip { at: @at, direction: @direction.reversed() } }

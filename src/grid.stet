@@ -7,6 +7,9 @@
 //         /\--/\--/    y = 0
 //        /__\/__\/
 
+import bytes { Bytes }
+import json { Json }
+
 // The range leaves room for a cell's corners in an Int.
 pub type Coordinate = Int where -(1 << 62) < it < 1 << 62
 
@@ -15,14 +18,16 @@ pub table Grid | side_count: Int {
   triangles    | 3
 }
 
-pub data Cell { x: Coordinate, y: Coordinate }
+Grid is Json, Bytes
+
+pub data Cell is Json, Bytes { x: Coordinate, y: Coordinate }
 
 // A corner of some cells. A square spans x to x + 1, and a triangle spans x to x + 2, so among
 // triangles x counts half sides. Both span y to y + 1.
-pub data Point { x: Int, y: Int }
+pub data Point is Json, Bytes { x: Int, y: Int }
 
 // A domino or a lozenge. Two cells that share a side always differ in color.
-pub data Tile { dark: Cell, light: Cell }
+pub data Tile is Json, Bytes { dark: Cell, light: Cell }
 
 Cell is Shown {
   fn text(self) -> LogLine { "({@x}, {@y})" }

@@ -6,10 +6,12 @@
 
 part proofs/heights
 
+import bytes { Bytes }
+import json { Json }
 import ./grid { Cell, Point, Tile }
 import ./mesh { Mesh, after, before, one_side_leads_to }
 
-pub data Corner { point: Point, height: Int }
+pub data Corner is Json, Bytes { point: Point, height: Int }
 
 // Whether some heights are those of a covering.
 pub spec fn fit(mesh: Mesh, heights: [Int]) -> Bool {
