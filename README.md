@@ -48,7 +48,7 @@ The demo draws a random `diamond`, `square`, `hexagon` or `house`, given a size 
     tmp/demo hexagon 30 1 > tmp/floor.svg
 
 ## Cells and heights
-On both grids, a `Cell` is a column x and a row y, with y growing downward. It's dark if x + y is even. A dark triangle points up, and a light one down. `shapes` lists the cells of a `rectangle`, an `aztec_diamond`, a `hexagon`, or a picture that you've `drawn`. A region may be in several pieces, may be pinched at corners, and may have holes of any number and shape, with other pieces inside them.
+On both grids, a `Cell` is a column x and a row y, with y growing downward. Both lie strictly between -2^62 and 2^62. It's dark if x + y is even. A dark triangle points up, and a light one down. `shapes` lists the cells of a `rectangle`, an `aztec_diamond`, a `hexagon`, or a picture that you've `drawn`. A region may be in several pieces, may be pinched at corners, and may have holes of any number and shape, with other pieces inside them.
 
 In a picture, a full stop is a gap, and so is every character that Unicode counts as white space, such as a space, a tab or a no-break space. Any other is a cell, including a middle dot (`·`). Each character is one column wide, so **tabs aren't expanded.** A row ends at LF or CR LF.
 
@@ -66,7 +66,7 @@ Each corner has a height. Going clockwise around a dark cell, it rises by 1 alon
 | `covering.flips()`, `flip(flip)` | Lists the possible flips, and makes one |
 | `covering.lifted_by(flip)` | The tiles that a possible flip would lift |
 | `covering.shuffle(edit rng, sweeps)` | Tries a random flip at each inner point and each ring, that many times. On [some floors](#floors-that-stall) that doesn't mix it well |
-| `covering.flips_to(goal)`, `distance_to(goal)` | A shortest flip sequence, and its length |
+| `covering.flips_to(goal)`, `distance_to(goal)` | A shortest flip sequence, and its length. Both coverings need the same grid and cells, even if those came from separate calls |
 | `covering.lay(tile)` | Lays that tile by as few flips as possible, and returns them |
 | `grid.outline(tile)`, `corners(cell)` | Points for drawing. `outline` panics if the tile's cells aren't neighbors |
 

@@ -4,7 +4,7 @@ import bytes { Bytes }
 import json { Json }
 import ./tilings { Cell, Corner, Covering, Flip, Grid, Point, Region, Tile }
 
-// Rule 3: around holes, a sample that's given no limit is the one that the usual limit gives.
+// Around holes, a sample that's given no limit is the one that the usual limit gives.
 pub fn holes_bring_a_limit(region: Region, seed: u64) -> Bool {
   proved require not region.is_solid()
   claim result
@@ -13,7 +13,7 @@ pub fn holes_bring_a_limit(region: Region, seed: u64) -> Bool {
   region.sample(seed) == region.sample(seed, limit)
 }
 
-// Rule 4: however you lay tiles, they're accepted and lie between the lowest and the highest.
+// However you lay tiles, they're accepted and lie between the lowest and the highest.
 pub fn any_tiles_lie_between(region: Region, tiles: [Tile]) -> ProofOnly<Bool> {
   proved require region.grid().is_covering(region.cells(), tiles)
   claim succeeds and result
@@ -25,7 +25,7 @@ pub fn any_tiles_lie_between(region: Region, tiles: [Tile]) -> ProofOnly<Bool> {
   )
 }
 
-// Rule 6: no flip of a sequence fails, and the last one leaves the covering that was asked for.
+// No flip of a sequence fails, and the last one leaves the covering that was asked for.
 pub fn a_sequence_plays_back(region: Region, start: Covering, goal: Covering) -> Bool {
   proved require region.owns(start), region.owns(goal)
   claim succeeds and result
@@ -41,8 +41,7 @@ pub fn a_sequence_plays_back(region: Region, start: Covering, goal: Covering) ->
   covering == goal
 }
 
-// Rules 10 and 12: a tile of any covering can be laid on any other, by no more flips than that
-// covering is away.
+// A tile of any covering can be laid on any other, by no more flips than that covering is away.
 pub fn no_covering_is_nearer(region: Region, start: Covering, rival: Covering, tile: Tile) -> Bool {
   proved require region.owns(start), region.owns(rival), rival.has(tile)
   claim succeeds and result
@@ -56,7 +55,7 @@ pub fn no_covering_is_nearer(region: Region, start: Covering, rival: Covering, t
   covering.tiles().has(tile) and flips.size <= start.flips_to(rival).size
 }
 
-// Rule 11: no flip that made way for a tile fails, and the last one leaves the same covering.
+// No flip that made way for a tile fails, and the last one leaves the same covering.
 pub fn making_way_plays_back(region: Region, start: Covering, tile: Tile) -> Bool {
   proved require region.owns(start)
   claim succeeds and result
@@ -72,7 +71,7 @@ pub fn making_way_plays_back(region: Region, start: Covering, tile: Tile) -> Boo
   covering == laid
 }
 
-// Rule 14: each of these, whatever it holds, reads back equal from either form.
+// Each of these, whatever it holds, reads back equal from either form.
 pub fn saved_values_read_back(
   grid: Grid,
   cell: Cell,
