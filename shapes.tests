@@ -17,6 +17,15 @@ test "a tab or a wide space is a gap of one column" {
 
 test "a middle dot is a cell" { expect drawn("#·.#") == columns([0, 1, 3], 1) }
 
+test "a byte order mark is dropped only at the very start" {
+  expect drawn("\u{feff}##") == columns([0, 1], 1)
+  expect drawn("#\u{feff}#") == columns([0, 1, 2], 1)
+}
+
+test "a carriage return is a gap, unless it ends a row with a line feed" {
+  expect drawn("#\r#\r\n#") == [Cell { x: 0, y: 0 }, Cell { x: 2, y: 0 }, Cell { x: 0, y: 1 }]
+}
+
 // White_Space, from Unicode's PropList.txt.
 fn is_white_space(code: Int) -> Bool {
   code is 0x9..=0xd | 0x20 | 0x85 | 0xa0 | 0x1680 | 0x2000..=0x200a

@@ -18,6 +18,8 @@ pub fn frame(left: Int, top: Int, size: Size) -> List<Cell> {
 
 pub fn up(x: Int, y: Int) -> Flip { Flip { at: Point { x, y }, direction: :up } }
 
+pub fn down(x: Int, y: Int) -> Flip { up(x, y).reversed() }
+
 fn heights_at(covering: Covering, x: Int, y: Int) -> List<Int> {
   covering.height_map().filter(corner => corner.point == Point { x, y }).map(each => each.height)
 }
@@ -96,6 +98,12 @@ test "a ring leaves alone another piece that's inside it" {
   before = heights_at(covering, 4, 4)
   covering.flip(up(1, 1))
   expect heights_at(covering, 3, 3) == [0] and heights_at(covering, 4, 4) == before
+}
+
+test "a ring and a separate room each have a flip" {
+  region = Region(:squares, shapes.drawn("###.##\n#.#.##\n###"))
+  expect region.frozen_tiles().is_empty()
+  expect region.lowest().flips_to(region.highest()) == [up(1, 1), up(5, 1)]
 }
 
 test "a hall with four pillars is sampled, unless the limit comes first" {

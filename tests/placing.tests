@@ -1,13 +1,11 @@
 // Tiles that are laid by hand, on floors whose answers are known.
 import shapes
 import tilings { BadTiles, Cell, Covering, Flip, ImpossibleTile, Region, Tile }
-import ./pillars { block, less, up }
+import ./pillars { block, down, less, up }
 
 fn joining(x1: Int, y1: Int, x2: Int, y2: Int) -> Tile {
   Tile(Cell { x: x1, y: y1 }, Cell { x: x2, y: y2 })
 }
-
-fn down(x: Int, y: Int) -> Flip { up(x, y).reversed() }
 
 fn new_tiles(covering: Covering, start: Covering) -> Set<Tile> {
   Set.of(covering.tiles()).difference(Set.of(start.tiles()))
@@ -99,4 +97,12 @@ test "a tile that was laid isn't pinned" {
   var covering = region.lowest()
   _ = covering.lay(joining(0, 0, 0, 1))
   expect covering.lay(joining(0, 0, 1, 0)) == [down(1, 1)] and covering == region.lowest()
+}
+
+test "of two cells that are outside, the one that's called dark is named" {
+  region = Region(:squares, shapes.drawn("###.##\n#.#.##\n###"))
+  var covering = region.lowest()
+  (a, b) = (Cell { x: 7, y: 0 }, Cell { x: 8, y: 0 })
+  expect covering.lay(Tile { dark: a, light: b }) fails BadTiles.outside(a)
+  expect covering.lay(Tile { dark: b, light: a }) fails BadTiles.outside(b)
 }

@@ -1,6 +1,6 @@
 import random
 import shapes
-import tilings { Cell, Grid, Region, Tile }
+import tilings { Bottleneck, Cell, Grid, Region, Tile }
 import ./model { Sketch }
 
 fn check_verdict(grid: Grid, cells: [Cell]) {
@@ -78,6 +78,8 @@ test "every chessboard that lacks one dark and one light cell is covered" {
 test "a floor with pillars and even colors may have a bottleneck" {
   cells = shapes.drawn("##############\n##.#.####.#.##\n##############")
   expect cells.count(model.is_dark) == 19 and cells.size == 38
-  expect Region(:squares, cells) fails :no_covering(_)
+  crowded = shapes.drawn("#.#.\n.#.#\n#.#.")
+  neighbors = shapes.drawn(".#.#\n#...\n.#.#")
+  expect Region(:squares, cells) fails :no_covering(Bottleneck { cells: crowded, neighbors })
   check_verdict(:squares, cells)
 }

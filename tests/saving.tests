@@ -1,5 +1,6 @@
 // Saves the package's values as a program that imports it would.
 import bytes { Bytes }
+import codec
 import json { Json }
 import shapes
 import tilings { Cell, Corner, Flip, Grid, Point, Region, Tile }
@@ -44,6 +45,29 @@ test "JSON has the fields' own names" {
   expect json.encode(covering.flips()) == `[{"at":{"x":1,"y":1},"direction":"up"}]`
   expect json.encode(covering.grid()) == `"squares"`
   expect json.encode(covering.height_map()[1]) == `{"point":{"x":1,"y":0},"height":1}`
+}
+
+test "JSON names the grid of triangles, and a flip down" {
+  covering = Region(:triangles, shapes.hexagon(1, 1, 1)).highest()
+  expect json.encode(covering.grid()) == `"triangles"`
+  expect json.encode(covering.flips()) == `[{"at":{"x":2,"y":1},"direction":"down"}]`
+}
+
+test "JSON with an unknown name or a missing field is refused" {
+  expect json.decode<Grid>(`"hexagons"`) fails json.Error { .. }
+  expect json.decode<Flip>(`{"at":{"x":2,"y":1},"direction":"left"}`) fails json.Error { .. }
+  expect json.decode<Cell>(`{"x":1}`) fails json.Error { .. }
+}
+
+test "values are written as the bytes that they always have been" {
+  tile = Tile(Cell { x: 0, y: 300 }, Cell { x: -1, y: 300 })
+  expect codec.hex(bytes.encode(tile)) == "8232b7b2fc828badf8b200192c01828badf8b220192c01"
+
+  point = Point { x: 2, y: -1 }
+  expect codec.hex(bytes.encode(Flip { at: point, direction: :down }))
+    == "820718ad42c0ac84828badf8b20220"
+  expect codec.hex(bytes.encode(Corner { point, height: -4 })) == "82ff6e3f7423828badf8b20220"
+  expect codec.hex(bytes.encode(Grid.triangles)) == "c0e7ab"
 }
 
 test "a cell is read only if its coordinates are in range" {

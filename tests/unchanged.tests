@@ -1,11 +1,12 @@
-// A region without holes keeps its answers, so that a design can be made again from its seed. The
-// digests were recorded before the package took regions with holes.
+// Answers that were recorded from earlier versions. They mustn't change, since people make a design
+// again from its seed.
 import codec
 import random
 import sha256
 import shapes
-import tilings { Cell, Grid, Region }
+import tilings { Cell, Grid, Point, Region }
 import ./model
+import ./pillars { block, down, less, up }
 
 fn answers(grid: Grid, cells: [Cell]) -> Text {
   region = Region(grid, cells) catch :no_covering(reason) { return "{reason}" }
@@ -38,4 +39,52 @@ test "ragged regions without holes get the answers and refusals that they always
   }
 
   expect digest(all) == "c67e9d3340c7c762"
+}
+
+fn room_with_a_pillar() -> Region { Region(:squares, less(block(0, 0, 6), block(2, 2, 2))) }
+
+test "a room with a pillar gets the sample that it always has" {
+  region = room_with_a_pillar()
+  :uniform(sample) = region.sample(1) else panic("the runs on so small a floor meet")
+  expect region.lowest().distance_to(sample) == 7
+  expect sample.flips() == [
+    down(1, 1),
+    up(2, 1),
+    down(3, 1),
+    up(5, 1),
+    down(5, 2),
+    up(1, 3),
+    up(5, 4),
+    down(1, 5),
+    up(3, 5),
+  ]
+  expect region.sample(1, 0) == :unmet(region.lowest())
+}
+
+test "a room with a pillar gets the shuffle that it always has" {
+  region = room_with_a_pillar()
+  var shuffled = region.highest(), rng = random.new(1)
+  shuffled.shuffle(edit rng, 10)
+  expect region.lowest().distance_to(shuffled) == 4
+  expect shuffled.flips()
+    == [up(3, 1), up(5, 1), up(1, 2), down(5, 2), up(5, 3), up(1, 4), up(3, 5), down(5, 5)]
+}
+
+test "a hexagon that lacks its middle gets the sample that it always has" {
+  center = Point { x: 6, y: 3 }
+  cells = shapes.hexagon(3, 3, 3).filter(cell => not Grid.triangles.corners(cell).has(center))
+  region = Region(:triangles, cells)
+  :uniform(sample) = region.sample(1) else panic("the runs on so small a floor meet")
+  expect region.lowest().distance_to(sample) == 4
+  expect sample.flips() == [
+    up(6, 1),
+    down(8, 1),
+    up(3, 2),
+    up(9, 2),
+    down(2, 3),
+    up(3, 4),
+    up(9, 4),
+    up(6, 5),
+    down(8, 5),
+  ]
 }
