@@ -8,11 +8,11 @@ import ./src/bottleneck
 import ./src/coupling
 import ./src/extremes
 import ./src/flipping
+import ./src/from_tiles
 import ./src/frozen
 import ./src/grid
 import ./src/heights
 import ./src/holes
-import ./src/laying
 import ./src/matching
 import ./src/mesh { Mesh }
 import ./src/mixing
@@ -28,7 +28,7 @@ pub type Cell = grid.Cell
 pub type Point = grid.Point
 pub type Tile = grid.Tile
 pub type Bottleneck = bottleneck.Bottleneck
-pub type BadTiles = laying.BadTiles
+pub type BadTiles = from_tiles.BadTiles
 pub type Corner = heights.Corner
 pub type Direction = heights.Direction
 pub type Flip = flipping.Flip
@@ -291,7 +291,7 @@ pub fn Region.covering(self, tiles: [Tile]) -> Covering fails BadTiles {
     if succeeds and @owns(other) and other.is_made_of(tiles) { other == result }
   }
 
-  Covering { mesh: @mesh, relief: @relief, heights: laying.heights_of(@mesh, @bounds, tiles) }
+  Covering { mesh: @mesh, relief: @relief, heights: from_tiles.heights_of(@mesh, @bounds, tiles) }
 }
 
 pub fn Covering.grid(self) -> Grid { @mesh.grid }
@@ -497,7 +497,7 @@ pub fn Covering.lay(edit self, tile: Tile) -> List<Flip> fails BadTiles | Imposs
     placing.no_way_has_it(@mesh, region.bounds, @heights, tile)
   }
 
-  (face, other) = laying.faces_of(@mesh, tile)
+  (face, other) = from_tiles.faces_of(@mesh, tile)
   proof placing.has_if_joined(@mesh, tile, face, other)
   placing.join(@mesh, edit @heights, face, other) else fail ImpossibleTile { tile }
 }

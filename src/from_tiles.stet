@@ -1,6 +1,6 @@
 // Works out the heights of a covering that's given as a list of tiles.
 
-part proofs/laying
+part proofs/from_tiles
 
 import ./extremes { Extremes }
 import ./grid { Cell, Grid, Tile }

@@ -1,4 +1,4 @@
-part of laying
+part of from_tiles
 
 spec fn is_partner(mesh: Mesh, tiles: [Tile], face: Int, other: Int) -> Bool {
   mesh.faces.get(face) is some(here)
