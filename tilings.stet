@@ -13,11 +13,11 @@ import ./src/frozen
 import ./src/grid
 import ./src/heights
 import ./src/holes
+import ./src/laying
 import ./src/matching
 import ./src/mesh { Mesh }
 import ./src/mixing
 import ./src/peeling
-import ./src/placing
 import ./src/relief { Relief }
 import ./src/route
 import ./src/thurston
@@ -453,7 +453,7 @@ pub fn Covering.distance_to(self, goal: Covering) -> Size fails DifferentRegions
 }
 
 // Whether no way of laying tiles on the region has this one, whichever cell it calls dark.
-pub spec fn Region.never_has(self, tile: Tile) -> Bool { placing.is_never_laid(@mesh, tile) }
+pub spec fn Region.never_has(self, tile: Tile) -> Bool { laying.is_never_laid(@mesh, tile) }
 
 // Whether some flips can be played on this covering, and then leave another.
 pub spec fn Covering.leads_to(self, end: Covering, flips: [Flip]) -> Bool {
@@ -494,10 +494,10 @@ pub fn Covering.lay(edit self, tile: Tile) -> List<Flip> fails BadTiles | Imposs
   claim every region: Region {
     if fails and region.owns(self) { region.never_has(tile) }
   } by {
-    placing.no_way_has_it(@mesh, region.bounds, @heights, tile)
+    laying.no_way_has_it(@mesh, region.bounds, @heights, tile)
   }
 
   (face, other) = from_tiles.faces_of(@mesh, tile)
-  proof placing.has_if_joined(@mesh, tile, face, other)
-  placing.join(@mesh, edit @heights, face, other) else fail ImpossibleTile { tile }
+  proof laying.has_if_joined(@mesh, tile, face, other)
+  laying.join(@mesh, edit @heights, face, other) else fail ImpossibleTile { tile }
 }

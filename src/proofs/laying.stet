@@ -1,4 +1,4 @@
-part of placing
+part of laying
 
 // Whether some heights are those of a covering that has a tile on two faces.
 pub spec fn joins(mesh: Mesh, surface: [Int], face: Int, other: Int) -> Bool {

@@ -4,7 +4,7 @@
 // route to a covering that has the tile does one or the other, so the nearest is where forcing one
 // of those two flips leads. If neither can be forced, no covering has the tile.
 
-part proofs/placing
+part proofs/laying
 
 import ./extremes { Extremes }
 import ./flipping { Flip }
