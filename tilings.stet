@@ -18,9 +18,9 @@ import ./src/matching
 import ./src/mesh { Mesh }
 import ./src/mixing
 import ./src/peeling
+import ./src/proofs/thurston
 import ./src/relief { Relief }
 import ./src/route
-import ./src/thurston
 
 pub type Grid = grid.Grid
 pub type Coordinate = grid.Coordinate

@@ -7,7 +7,7 @@ import ./grid { Cell, Grid, Tile }
 import ./heights
 import ./mesh { Mesh, cells_are_faces }
 import ./peeling
-import ./thurston
+import ./proofs/thurston
 
 pub type BadTiles = not_neighbors(Tile) | outside(Cell) | covered_twice(Cell) | uncovered(Cell)
 

@@ -11,8 +11,8 @@ import ./grid { Tile }
 import ./heights
 import ./mesh { Mesh }
 import ./peeling
+import ./proofs/thurston
 import ./ranking
-import ./thurston
 
 fn is_frozen(mesh: Mesh, bounds: Extremes, face: Int) -> Bool {
   proved require bounds.fit(mesh), 0 <= face < mesh.faces.size

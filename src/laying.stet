@@ -13,8 +13,8 @@ import ./grid { Tile }
 import ./heights { Direction }
 import ./mesh { Mesh, one_side_leads_to }
 import ./peeling
+import ./proofs/thurston
 import ./route
-import ./thurston
 
 // Joins two faces that touch, and returns the flips that it made. If no covering joins them, it
 // returns none and changes nothing.

@@ -35,7 +35,7 @@ spec fn sees_neighbors(grid: Grid, face: Face, face_numbers: Map<Cell, Size>) ->
 }
 
 // A neighbor in the same block is across a side. One in another block is behind a wall, and then
-// the dark face of the two has the greater block. walls.stet shows that no tile can lie there.
+// the dark face of the two has the greater block. proofs/walls.stet shows that no tile lies there.
 pub spec fn Mesh.is_open_or_walled(self, face: Int, side: Int) -> Bool {
   opaque
 

@@ -4,9 +4,9 @@
 // have as many light cells as dark ones. Their dark cells have no other neighbors, so those use up
 // all of the light ones, and leave none for a dark cell beyond the wall. This has no code.
 
-import ./grid { Tile }
-import ./heights
-import ./mesh { Mesh, blocks_are_in_order }
+import ../grid { Tile }
+import ../heights
+import ../mesh { Mesh, blocks_are_in_order }
 
 // The other face of the tile that's laid on a face.
 pub spec fn laid_mate(mesh: Mesh, tiles: [Tile], face: Int) -> Int {

@@ -1,13 +1,13 @@
 // Thurston's theorem: each way of laying tiles on a region has a height for each node of its mesh.
 //
 // The package and its other proofs only deal in heights. This is what makes them about tiles. It
-// has no code, and peeling.stet explains the argument.
+// has no code, and src/peeling.stet explains the argument.
 
-import ./extremes { Extremes }
-import ./grid { Cell, Tile }
-import ./heights
-import ./mesh { Mesh, one_side_leads_to }
-import ./peeling { Peeling }
+import ../extremes { Extremes }
+import ../grid { Cell, Tile }
+import ../heights
+import ../mesh { Mesh, one_side_leads_to }
+import ../peeling { Peeling }
 import ./walls
 
 // Whether one of the tiles lies across a side.
