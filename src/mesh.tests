@@ -8,7 +8,7 @@ test "the order of the cells and any repeats make no difference" {
   expect mesh.face_at(Cell { x: 0, y: 1 }) == 3 and mesh.face_at(Cell { x: 3, y: 0 }) is none
 }
 
-test "the middle of a block is linked to all the nodes around it" {
+test "an inner node is linked to all the nodes around it" {
   (grid, cells, around) =
     each((Grid.squares, shapes.rectangle(2, 2), 4), (Grid.triangles, shapes.hexagon(1, 1, 1), 6))
 

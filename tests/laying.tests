@@ -1,7 +1,7 @@
 // Tiles that are laid by hand, on floors whose answers are known.
 import shapes
 import tilings { BadTiles, Cell, Covering, Flip, ImpossibleTile, Region, Tile }
-import ./pillars { block, down, less, up }
+import ./pillars { down, less, square, up }
 
 fn joining(x1: Int, y1: Int, x2: Int, y2: Int) -> Tile {
   Tile(Cell { x: x1, y: y1 }, Cell { x: x2, y: y2 })
@@ -13,11 +13,11 @@ fn new_tiles(covering: Covering, start: Covering) -> Set<Tile> {
 
 fn eight_horizontal_tiles() -> Covering {
   tiles = List.filled_by(8, i => joining(2 * (i % 2), i / 2, 2 * (i % 2) + 1, i / 2))
-  Region(:squares, block(0, 0, 4)).covering(tiles)
+  Region(:squares, square(0, 0, 4)).covering(tiles)
 }
 
 test "a tile is laid by one flip, and by none once it's there" {
-  region = Region(:squares, block(0, 0, 2))
+  region = Region(:squares, square(0, 0, 2))
   (a, b) = (Cell { x: 0, y: 1 }, Cell { x: 0, y: 0 })
   var covering = region.lowest()
   expect covering.lay(each(Tile(a, b), Tile { dark: a, light: b })) == [up(1, 1)]
@@ -45,7 +45,7 @@ test "a lower result is taken if it's nearer" {
 }
 
 test "a ring makes way as one flip, and the flips can be undone" {
-  lowest = Region(:squares, less(block(0, 0, 6), block(2, 2, 2))).lowest()
+  lowest = Region(:squares, less(square(0, 0, 6), square(2, 2, 2))).lowest()
   var covering = copy lowest
   flips = covering.lay(joining(0, 0, 0, 1))
   expect flips == [up(2, 2), up(1, 2), up(1, 1)] and new_tiles(covering, lowest).size == 8
@@ -62,7 +62,7 @@ test "a lozenge is laid on a hexagon" {
 }
 
 test "a tile has to be two neighbors in the region" {
-  region = Region(:squares, block(0, 0, 2))
+  region = Region(:squares, square(0, 0, 2))
   var covering = region.lowest()
   expect covering.lay(joining(0, 0, 1, 1)) fails BadTiles.not_neighbors(joining(0, 0, 1, 1))
   expect covering.lay(joining(0, 0, 0, 0)) fails BadTiles.not_neighbors(joining(0, 0, 0, 0))
@@ -93,7 +93,7 @@ test "an impossible tile is put in words" {
 }
 
 test "a tile that was laid isn't pinned" {
-  region = Region(:squares, block(0, 0, 2))
+  region = Region(:squares, square(0, 0, 2))
   var covering = region.lowest()
   _ = covering.lay(joining(0, 0, 0, 1))
   expect covering.lay(joining(0, 0, 1, 0)) == [down(1, 1)] and covering == region.lowest()

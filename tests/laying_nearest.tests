@@ -4,7 +4,7 @@ import shapes
 import tilings { BadTiles, Cell, Covering, Grid, ImpossibleTile, Region, Tile }
 import ./loops
 import ./model
-import ./pillars { block, less }
+import ./pillars { less, square }
 import ./routes { distances_from }
 
 // A covering that the model found, and how many flips away it is.
@@ -65,7 +65,7 @@ test "a tile leads to the highest of the nearest coverings that have it" (
 test "so does a tile on a hexagon, or around a pillar" {
   (grid, cells) = each(
     (Grid.triangles, shapes.hexagon(3, 3, 3)),
-    (Grid.squares, less(block(0, 0, 6), block(2, 2, 2))),
+    (Grid.squares, less(square(0, 0, 6), square(2, 2, 2))),
   )
 
   check_every_tile(grid, cells, each(u16(0), 333, 777))

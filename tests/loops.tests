@@ -4,7 +4,7 @@ import random
 import shapes
 import tilings { Cell, Flip, Grid, Point, Tile }
 import ./model
-import ./pillars { block, frame }
+import ./pillars { frame, square }
 
 // Returns a region that has a hole, and few enough coverings to list.
 pub fn holed(grid: Grid, seed: u64) -> List<Cell> {
@@ -41,11 +41,11 @@ fn nested(grid: Grid, edit rng: random.Rng) -> List<Cell> {
   is_hollow = rng.below(2) == 0
   var cells = match grid {
     :squares => frame(0, 0, 9)
-      + if is_hollow { frame(3, 3, rng.between(3, 4)) } else { block(3, 3, 2) }
+      + if is_hollow { frame(3, 3, rng.between(3, 4)) } else { square(3, 3, 2) }
     :triangles => band(4) + band(if is_hollow { 2 } else { 1 })
   }
 
-  floor = if grid is :squares { block(0, 0, 9) } else { centered_hexagon(4) }
+  floor = if grid is :squares { square(0, 0, 9) } else { centered_hexagon(4) }
   for _ in 0..rng.below(16) {
     cell = floor[rng.below(floor.size)]
     other = rng.choice(model.neighbors(grid, cell)) else continue

@@ -4,16 +4,16 @@ import tilings { Cell, Covering, Flip, Grid, ImpossibleFlip, Point, Region, Tile
 import ./flips { explore }
 import ./model
 
-// Returns a square block of cells.
-pub fn block(left: Int, top: Int, size: Size) -> List<Cell> {
+// Returns a square of cells.
+pub fn square(left: Int, top: Int, size: Size) -> List<Cell> {
   shapes.rectangle(size, size).map(cell => model.moved(cell, left, top))
 }
 
 pub fn less(cells: [Cell], gaps: [Cell]) -> List<Cell> { cells.filter(cell => not gaps.has(cell)) }
 
-// Returns the cells around the edge of a block.
+// Returns the cells around the edge of a square.
 pub fn frame(left: Int, top: Int, size: Size) -> List<Cell> {
-  less(block(left, top, size), block(left + 1, top + 1, size - 2))
+  less(square(left, top, size), square(left + 1, top + 1, size - 2))
 }
 
 pub fn up(x: Int, y: Int) -> Flip { Flip { at: Point { x, y }, direction: :up } }
@@ -47,7 +47,7 @@ test "the ring around one missing cell turns as a whole, and has a seam" {
 }
 
 test "a pillar of four cells has no seam, and rises by two flips" {
-  region = Region(:squares, less(block(0, 0, 6), block(2, 2, 2)))
+  region = Region(:squares, less(square(0, 0, 6), square(2, 2, 2)))
   (lowest, highest) = (region.lowest(), region.highest())
   expect explore(lowest).size == 1444 and not repeats_a_point(lowest)
   expect lowest.flips() == [up(2, 2)] and lowest.lifted_by(up(2, 2)).size == 6
@@ -107,7 +107,7 @@ test "a ring and a separate room each have a flip" {
 }
 
 test "a hall with four pillars is sampled, unless the limit comes first" {
-  pillars = block(10, 8, 2) + block(28, 8, 2) + block(10, 20, 2) + block(28, 20, 2)
+  pillars = square(10, 8, 2) + square(28, 8, 2) + square(10, 20, 2) + square(28, 20, 2)
   cells = less(shapes.rectangle(40, 30), pillars)
   region = Region(:squares, cells)
   expect region.sample(1) is :uniform(covering) and model.covers(:squares, cells, covering.tiles())
@@ -115,7 +115,7 @@ test "a hall with four pillars is sampled, unless the limit comes first" {
 }
 
 test "the heights inside three rings move with each of them" {
-  joints = block(1, 7, 1) + block(2, 7, 1) + block(4, 7, 1) + block(5, 7, 1)
+  joints = square(1, 7, 1) + square(2, 7, 1) + square(4, 7, 1) + square(5, 7, 1)
   var covering =
     Region(:squares, frame(0, 0, 15) + frame(3, 3, 9) + frame(6, 6, 3) + joints).lowest()
   expect covering.flips() == [up(1, 1), up(4, 4), up(7, 7)]
@@ -128,7 +128,7 @@ test "the heights inside three rings move with each of them" {
 
 // This is what README.md suggests for a large hole.
 test "a path of fixed tiles opens a hole whose runs don't meet" {
-  cells = less(block(0, 0, 40), block(10, 10, 20))
+  cells = less(square(0, 0, 40), square(10, 10, 20))
   region = Region(:squares, cells)
   :unmet(draft) = region.sample(1, 4000) else panic("the hole is too large for that")
   path =

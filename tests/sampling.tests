@@ -4,7 +4,7 @@ import tilings { Covering, Grid, Region, Tile }
 import ./flips { explore }
 import ./loops
 import ./model
-import ./pillars { block, frame, less }
+import ./pillars { frame, less, square }
 import ./shuffling { chi_squared, expect_fair_and_independent, rooms }
 
 fn uniform(region: Region, seed: u64) -> Covering {
@@ -63,7 +63,7 @@ test "all coverings are drawn equally often" {
     (Grid.squares, shapes.drawn("###..\n###..\n...##\n...##"), 6, 20.5),
     (Grid.triangles, shapes.hexagon(2, 2, 2), 20, 43.8),
     (Grid.squares, shapes.drawn("###\n#.#\n###"), 2, 10.8),
-    (Grid.squares, frame(0, 0, 10) + frame(3, 3, 4) + block(1, 4, 1) + block(2, 4, 1), 4, 16.3),
+    (Grid.squares, frame(0, 0, 10) + frame(3, 3, 4) + square(1, 4, 1) + square(2, 4, 1), 4, 16.3),
   )
 
   region = Region(grid, cells)
@@ -73,7 +73,7 @@ test "all coverings are drawn equally often" {
 }
 
 test "all 1,444 coverings around a pillar are drawn equally often" {
-  region = Region(:squares, less(block(0, 0, 6), block(2, 2, 2)))
+  region = Region(:squares, less(square(0, 0, 6), square(2, 2, 2)))
   var counts = Map<List<Tile>, Int>()
   for seed in 0..30_000 { counts.increment(uniform(region, u64(seed)).tiles()) }
   expect counts.size == 1444 and chi_squared(counts, 1444) < 1615.0

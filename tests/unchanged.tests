@@ -6,7 +6,7 @@ import sha256
 import shapes
 import tilings { Cell, Grid, Point, Region }
 import ./model
-import ./pillars { block, down, less, up }
+import ./pillars { down, less, square, up }
 
 fn answers(grid: Grid, cells: [Cell]) -> Text {
   region = Region(grid, cells) catch :no_covering(reason) { return "{reason}" }
@@ -41,7 +41,7 @@ test "ragged regions without holes get the answers and refusals that they always
   expect digest(all) == "c67e9d3340c7c762"
 }
 
-fn room_with_a_pillar() -> Region { Region(:squares, less(block(0, 0, 6), block(2, 2, 2))) }
+fn room_with_a_pillar() -> Region { Region(:squares, less(square(0, 0, 6), square(2, 2, 2))) }
 
 test "a room with a pillar gets the sample that it always has" {
   region = room_with_a_pillar()

@@ -7,7 +7,13 @@ pub spec fn progress(start: [Int], end: [Int], node: Int, direction: Direction) 
 }
 
 // Whether a node has moved at least as far as the target, in every covering.
-spec fn is_needed(mesh: Mesh, start: [Int], target: Int, direction: Direction, node: Int) -> Bool {
+spec fn is_prerequisite(
+  mesh: Mesh,
+  start: [Int],
+  target: Int,
+  direction: Direction,
+  node: Int,
+) -> Bool {
   0 <= node < start.size and every goal: List<Int> {
     if heights.fit(mesh, goal) {
       progress(start, goal, node, direction) >= progress(start, goal, target, direction)
@@ -15,7 +21,7 @@ spec fn is_needed(mesh: Mesh, start: [Int], target: Int, direction: Direction, n
   }
 }
 
-// Whether some flips can be played, and only move nodes that are needed, each of them once.
+// Whether some flips can be played, and only move the target's prerequisites, each of them once.
 pub spec fn is_forced(
   mesh: Mesh,
   start: [Int],
@@ -31,12 +37,12 @@ pub spec fn is_forced(
     and every node in 0..start.size {
       end[node] == start[node]
         or (progress(start, end, node, direction) == mesh.grid.side_count
-          and is_needed(mesh, start, target, direction, node))
+          and is_prerequisite(mesh, start, target, direction, node))
     }
 }
 
 // The side between the two already rises by 1, and can't rise by more.
-proof fn awaited_is_needed(
+proof fn awaited_is_prerequisite(
   mesh: Mesh,
   start: [Int],
   target: Int,
@@ -45,7 +51,7 @@ proof fn awaited_is_needed(
   link: Link,
 ) {
   require heights.fit(mesh, start), 0 <= node < mesh.links.size, mesh.links[node].items().has(link)
-  require is_needed(mesh, start, target, direction, node)
+  require is_prerequisite(mesh, start, target, direction, node)
 
   spec way = if direction is :up { before } else { after }
   spec other = Int(link.nodes[way])
@@ -53,7 +59,7 @@ proof fn awaited_is_needed(
 
   require if direction is :up { rise < 0 } else { rise > 0 }
 
-  claim is_needed(mesh, start, target, direction, other)
+  claim is_prerequisite(mesh, start, target, direction, other)
 }
 
 proof fn one_more_is_forced(
@@ -66,7 +72,7 @@ proof fn one_more_is_forced(
   node: Int,
 ) {
   require is_forced(mesh, start, target, direction, flips, end)
-  require is_needed(mesh, start, target, direction, node), end[node] == start[node]
+  require is_prerequisite(mesh, start, target, direction, node), end[node] == start[node]
   require heights.may_flip(mesh, end, node, direction)
 
   spec longer = flips + [Flip { at: mesh.points[node], direction }]

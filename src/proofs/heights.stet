@@ -19,7 +19,13 @@ pub proof fn flip_keeps_fit(mesh: Mesh, heights: [Int], node: Int, direction: Di
 }
 
 // Whether a flip needs a tile to lie across a side.
-pub spec fn is_needed(mesh: Mesh, node: Int, direction: Direction, face: Int, side: Int) -> Bool {
+pub spec fn needs_tile_across(
+  mesh: Mesh,
+  node: Int,
+  direction: Direction,
+  face: Int,
+  side: Int,
+) -> Bool {
   (from, to) = mesh.ends(face, side)
   from != to and node == if direction is :up { to } else { from }
 }
@@ -33,7 +39,9 @@ pub proof fn flip_finds_tiles(
 ) {
   require fit(mesh, heights), may_flip(mesh, heights, node, direction), 0 <= face < mesh.faces.size
   claim every side in 0..mesh.grid.side_count {
-    if is_needed(mesh, node, direction, face, side) { is_crossed(mesh, heights, face, side) }
+    if needs_tile_across(mesh, node, direction, face, side) {
+      is_crossed(mesh, heights, face, side)
+    }
   }
 }
 
@@ -58,10 +66,10 @@ pub proof fn flip_changes_mates(
   one_side_is_crossed(mesh, heights, face)
   if is_at(mesh, face, node) {
     flip_finds_tiles(mesh, heights, node, direction, face)
-    prove is_needed(mesh, node, direction, face, 0)
-      or is_needed(mesh, node, direction, face, 1)
-      or is_needed(mesh, node, direction, face, 2)
-      or is_needed(mesh, node, direction, face, mesh.grid.side_count - 1)
+    prove needs_tile_across(mesh, node, direction, face, 0)
+      or needs_tile_across(mesh, node, direction, face, 1)
+      or needs_tile_across(mesh, node, direction, face, 2)
+      or needs_tile_across(mesh, node, direction, face, mesh.grid.side_count - 1)
 
     // The face's tile lies across that side, and won't after the flip.
     prove not is_crossed(mesh, next, face, first_crossed(mesh, heights, face))
