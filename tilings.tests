@@ -1,13 +1,13 @@
 import ./shapes
-import ./tests/loops
-import ./tests/model
+import ./tests/helpers/floors
+import ./tests/helpers/model
 
 test "only a region with holes gets a limit that wasn't given" (
   kind: Grid,
   seed: u64,
   given: Size,
 ) {
-  cells = loops.each_floor(kind, seed)
+  cells = floors.each_floor(kind, seed)
   region = Region(kind, cells + cells)
   expect region.sweep_limit(given) == given
   if model.enclosed(kind, cells).is_empty() {

@@ -1,6 +1,6 @@
 import ../shapes
 import ./border
-import ./mesh { divided }
+import ./helpers { divided }
 
 test "the check accepts only the real extremes" {
   mesh = Mesh(:squares, shapes.rectangle(2, 2))

@@ -1,7 +1,7 @@
 import ../shapes
 import ./border
 import ./extremes { Extremes }
-import ./mesh { divided }
+import ./helpers { divided }
 import ./route
 
 fn check_forcing(mesh: Mesh, start: [Int], far_end: [Int], direction: Direction) {

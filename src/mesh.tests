@@ -1,5 +1,5 @@
 import ../shapes
-import ./matching
+import ./helpers { divided }
 
 test "the order of the cells and any repeats make no difference" {
   cells = shapes.rectangle(3, 2)
@@ -65,12 +65,6 @@ test "the check notices inner nodes that are out of order, or at the same point"
   }
 
   expect not mesh.check_order()
-}
-
-pub fn divided(picture: Str) -> Mesh {
-  whole = Mesh(:squares, shapes.drawn(picture))
-  partners = matching.find(whole)
-  whole.divided(partners, matching.blocks(whole, partners))
 }
 
 test "a hole's whole border is one inner node, at its first point" {

@@ -1,5 +1,5 @@
 import ./extremes
-import ./mesh { divided }
+import ./helpers { divided }
 
 test "the check accepts only a real ranking" {
   ring = divided("###\n#.#\n###")

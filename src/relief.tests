@@ -1,7 +1,7 @@
 import ../shapes
 import ./border
 import ./extremes
-import ./mesh { divided }
+import ./helpers { divided }
 
 fn lowest_heights(picture: Str) -> List<Corner> {
   blocks = divided(picture)

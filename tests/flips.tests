@@ -3,23 +3,8 @@ import shapes
 import tilings {
   Cell, Corner, Covering, Direction, Flip, Grid, ImpossibleFlip, Point, Region, Tile,
 }
-import ./model
-
-// Returns every covering that flips lead to.
-pub fn explore(start: Covering) -> List<Covering> {
-  var found: List<Covering> = [start], seen = Set.of([start.tiles()]), done = 0
-  while done < found.size {
-    for flip in found[done].flips() {
-      var next = found[done]
-      next.flip(flip)
-      if seen.add(next.tiles()) { found.push(next) }
-    }
-
-    done += 1
-  }
-
-  found
-}
+import ./helpers/model
+import ./helpers/moves { explore }
 
 test "a flip turns two dominoes" {
   region = Region(:squares, shapes.rectangle(2, 2))

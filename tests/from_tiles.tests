@@ -1,11 +1,11 @@
 import shapes
 import tilings { BadTiles, Cell, Grid, Region, Tile }
-import ./flips { explore }
-import ./loops
-import ./model
+import ./helpers/floors
+import ./helpers/model
+import ./helpers/moves { explore }
 
 test "a covering is rebuilt from its tiles, in any order" (grid: Grid, seed: u64) {
-  region = Region(grid, loops.each_floor(grid, seed))
+  region = Region(grid, floors.each_floor(grid, seed))
   for covering in explore(region.lowest()) {
     expect region.covering(covering.tiles()) == covering
     backward = covering.tiles().reversed().map(tile => Tile { dark: tile.light, light: tile.dark })

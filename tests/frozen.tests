@@ -1,14 +1,14 @@
 import shapes
 import tilings { Cell, Grid, Region, Tile }
-import ./loops
-import ./model
+import ./helpers/floors
+import ./helpers/model
 
 fn are_joined(grid: Grid, a: Tile, b: Tile) -> Bool {
   model.neighbors(grid, a.dark).has(b.light) or model.neighbors(grid, a.light).has(b.dark)
 }
 
 test "the frozen tiles are those that every covering has" (grid: Grid, seed: u64) {
-  cells = loops.each_floor(grid, seed)
+  cells = floors.each_floor(grid, seed)
   all = model.coverings(grid, cells)
   common = all[0].keys().filter(tile => all.all(covering => covering.has(tile)))
   frozen = Region(grid, cells).frozen_tiles()
@@ -28,7 +28,7 @@ test "corridors on either side of a room are two frozen areas" {
 }
 
 test "frozen tiles that share a side are in the same area" (grid: Grid, seed: u64) {
-  region = Region(grid, loops.each_floor(grid, seed))
+  region = Region(grid, floors.each_floor(grid, seed))
   areas = region.frozen_areas()
   expect areas.sum(area => area.size) == region.frozen_tiles().size
   for area in areas {

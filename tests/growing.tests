@@ -2,7 +2,7 @@
 // but one is known, and their borders wind and pinch far more than a box's.
 import random
 import tilings { Cell, Grid, Region, Tile }
-import ./model
+import ./helpers/model
 
 fn check_accepted(region: Region, tiles: [Tile]) {
   covering = region.covering(tiles)

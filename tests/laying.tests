@@ -1,7 +1,8 @@
 // Tiles that are laid by hand, on floors whose answers are known.
 import shapes
 import tilings { BadTiles, Cell, Covering, Flip, ImpossibleTile, Region, Tile }
-import ./pillars { down, less, square, up }
+import ./helpers/floors { less, square }
+import ./helpers/moves { down, up }
 
 fn joining(x1: Int, y1: Int, x2: Int, y2: Int) -> Tile {
   Tile(Cell { x: x1, y: y1 }, Cell { x: x2, y: y2 })

@@ -2,10 +2,9 @@
 import random
 import shapes
 import tilings { BadTiles, Cell, Covering, Grid, ImpossibleTile, Region, Tile }
-import ./loops
-import ./model
-import ./pillars { less, square }
-import ./routes { distances_from }
+import ./helpers/floors { less, square }
+import ./helpers/model
+import ./helpers/moves { distances_from }
 
 // A covering that the model found, and how many flips away it is.
 data Choice { tiles: Set<Tile>, distance: Int }
@@ -59,7 +58,7 @@ test "a tile leads to the highest of the nearest coverings that have it" (
   seed: u64,
   pick: u16,
 ) {
-  check_every_tile(grid, loops.each_floor(grid, seed), pick)
+  check_every_tile(grid, floors.each_floor(grid, seed), pick)
 }
 
 test "so does a tile on a hexagon, or around a pillar" {
@@ -77,7 +76,7 @@ fn fault(region: Region, tile: Tile) -> BadTiles {
 }
 
 test "a bad tile is refused as it is in a covering of one's own design" (grid: Grid, seed: u64) {
-  cells = loops.each_floor(grid, seed)
+  cells = floors.each_floor(grid, seed)
   region = Region(grid, cells)
   var covering = region.lowest(), rng = random.new(seed)
   for dark in model.surroundings(cells) {

@@ -2,7 +2,7 @@
 import random
 import shapes
 import tilings { BadTiles, Cell, Corner, Flip, Grid, ImpossibleFlip, Point, Region, Tile }
-import ./model
+import ./helpers/model
 
 // The two add up to an even number, so that each cell keeps its color.
 data Shift { right: Int, down: Int }

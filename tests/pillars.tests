@@ -1,24 +1,9 @@
 // Floors with holes whose answers are known.
 import shapes
 import tilings { Cell, Covering, Flip, Grid, ImpossibleFlip, Point, Region, Tile }
-import ./flips { explore }
-import ./model
-
-// Returns a square of cells.
-pub fn square(left: Int, top: Int, size: Size) -> List<Cell> {
-  shapes.rectangle(size, size).map(cell => model.moved(cell, left, top))
-}
-
-pub fn less(cells: [Cell], gaps: [Cell]) -> List<Cell> { cells.filter(cell => not gaps.has(cell)) }
-
-// Returns the cells around the edge of a square.
-pub fn frame(left: Int, top: Int, size: Size) -> List<Cell> {
-  less(square(left, top, size), square(left + 1, top + 1, size - 2))
-}
-
-pub fn up(x: Int, y: Int) -> Flip { Flip { at: Point { x, y }, direction: :up } }
-
-pub fn down(x: Int, y: Int) -> Flip { up(x, y).reversed() }
+import ./helpers/floors { frame, less, square }
+import ./helpers/model
+import ./helpers/moves { explore, up }
 
 fn heights_at(covering: Covering, x: Int, y: Int) -> List<Int> {
   covering.height_map().filter(corner => corner.point == Point { x, y }).map(each => each.height)

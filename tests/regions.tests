@@ -1,7 +1,7 @@
 import random
 import shapes
 import tilings { Bottleneck, Cell, Grid, Region, Tile }
-import ./model { Sketch }
+import ./helpers/model { Sketch }
 
 fn check_verdict(grid: Grid, cells: [Cell]) {
   region = Region(grid, cells) catch :no_covering(reason) {

@@ -1,8 +1,9 @@
 // Compares the flips and heights of regions that have holes with the model's loops.
 import tilings { Cell, Corner, Covering, Direction, Flip, Grid, ImpossibleFlip, Point, Region }
-import ./flips { explore }
-import ./loops { Loop }
-import ./model
+import ./helpers/floors
+import ./helpers/loops { Loop }
+import ./helpers/model
+import ./helpers/moves { explore }
 
 fn corners(covering: Covering, cell: Cell) -> List<Corner> {
   covering.corners_of(cell) else panic("the cell is in the region")
@@ -37,7 +38,7 @@ test "the flips are the tight loops, and each moves what's inside it" (
   seed: u64,
   pick: u8,
 ) {
-  cells = loops.holed(grid, seed)
+  cells = floors.holed(grid, seed)
   all = model.coverings(grid, cells)
   tiles = all[Int(pick) % all.size].keys()
   start = Region(grid, cells).covering(tiles)
@@ -59,7 +60,7 @@ test "the flips are the tight loops, and each moves what's inside it" (
 }
 
 test "flips lead to every covering, and each lies between the extremes" (grid: Grid, seed: u64) {
-  cells = loops.holed(grid, seed)
+  cells = floors.holed(grid, seed)
   region = Region(grid, cells)
   (reached, expected) = (explore(region.lowest()), model.coverings(grid, cells))
   expect reached.size == expected.size

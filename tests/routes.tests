@@ -1,24 +1,8 @@
 import shapes
 import tilings { Covering, DifferentRegions, Grid, Region, Tile }
-import ./flips { explore }
-import ./loops
-import ./model
-
-// Counts the flips to each covering by a breadth-first search.
-pub fn distances_from(start: Covering) -> Map<List<Tile>, Int> {
-  var distances = Map.of_pairs([(start.tiles(), 0)]), queue = Deque.of([(start, 0)])
-  while queue.pop_front() is some((covering, distance)) {
-    for flip in covering.flips() {
-      var next = covering
-      next.flip(flip)
-      if distances.has(next.tiles()) { continue }
-      distances[next.tiles()] = distance + 1
-      queue.push_back((next, distance + 1))
-    }
-  }
-
-  distances
-}
+import ./helpers/floors
+import ./helpers/model
+import ./helpers/moves { distances_from, explore }
 
 fn check_routes(region: Region, pick: u16) {
   cells = region.cells()
@@ -36,7 +20,7 @@ fn check_routes(region: Region, pick: u16) {
 }
 
 test "a flip sequence arrives, by a shortest way" (grid: Grid, seed: u64, pick: u16) {
-  check_routes(Region(grid, loops.each_floor(grid, seed)), pick)
+  check_routes(Region(grid, floors.each_floor(grid, seed)), pick)
 }
 
 test "a flip sequence on a hexagon arrives, by a shortest way" (pick: u16) {

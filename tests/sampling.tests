@@ -1,11 +1,10 @@
 import random
 import shapes
 import tilings { Covering, Grid, Region, Tile }
-import ./flips { explore }
-import ./loops
-import ./model
-import ./pillars { frame, less, square }
-import ./shuffling { chi_squared, expect_fair_and_independent, rooms }
+import ./helpers/fairness { chi_squared, expect_fair_and_independent }
+import ./helpers/floors { frame, less, rooms, square }
+import ./helpers/model
+import ./helpers/moves { explore }
 
 fn uniform(region: Region, seed: u64) -> Covering {
   :uniform(covering) = region.sample(seed) else panic("the runs on these floors meet")
@@ -28,7 +27,7 @@ test "a sample is labeled uniform exactly when every covering leads to it" (
   seed: u64,
   limit: u8,
 ) {
-  region = Region(grid, loops.each_floor(grid, seed))
+  region = Region(grid, floors.each_floor(grid, seed))
   sweeps = Int(limit) % 40
   ends = explore(region.lowest()).map(start => replayed(start, seed, sweeps))
   match region.sample(seed, sweeps) {

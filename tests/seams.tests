@@ -2,8 +2,9 @@
 import random
 import shapes
 import tilings { Cell, Corner, Covering, Grid, Point, Region, Tile }
-import ./loops
-import ./model
+import ./helpers/floors
+import ./helpers/loops
+import ./helpers/model
 
 // Returns a piece's holes, in the reading order of their last corners.
 fn holes_of(grid: Grid, piece: [Cell]) -> List<List<Cell>> {
@@ -112,7 +113,7 @@ fn check_heights(covering: Covering) {
 }
 
 test "heights jump only along seams, and by the same in each covering" (grid: Grid, seed: u64) {
-  region = Region(grid, loops.holed(grid, seed))
+  region = Region(grid, floors.holed(grid, seed))
   check_heights(region.lowest())
   check_heights(region.highest())
 }

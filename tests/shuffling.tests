@@ -1,19 +1,12 @@
 import random
 import shapes
 import tilings { Covering, Flip, Grid, Region, Tile }
-import ./loops
-import ./model
-
-// Pearson's statistic for the counts, against equal shares for this many outcomes.
-pub fn chi_squared(counts: Map<List<Tile>, Int>, outcomes: Int) -> F64 {
-  share = F64(counts.values().sum()) / F64(outcomes)
-  var total = F64(outcomes - counts.size) * share
-  for _, count in counts { total += (F64(count) - share).powi(2) / share }
-  total
-}
+import ./helpers/fairness { chi_squared, expect_fair_and_independent }
+import ./helpers/floors { rooms }
+import ./helpers/model
 
 test "every cell is covered once after every sweep" (grid: Grid, seed: u64) {
-  cells = loops.each_floor(grid, seed)
+  cells = floors.each_floor(grid, seed)
   var covering = Region(grid, cells).lowest(), rng = random.new(seed)
   for _ in 0..20 {
     covering.shuffle(edit rng, 1)
@@ -74,25 +67,6 @@ test "a long shuffle visits all the coverings about equally" {
 
   // With 36 outcomes, a fair draw passes 67 once in a thousand tries.
   expect counts.size == 36 and chi_squared(counts, 36) < 67.0
-}
-
-// Returns a row of separate rooms. Each has one inner point, and so can be covered in two ways.
-pub fn rooms(count: Size) -> Region {
-  Region(:squares, shapes.rectangle(3 * count, 2).filter(cell => cell.x % 3 != 2))
-}
-
-// Of 400 fair tosses, the heads are over 60 from half in about one try in a billion. That leaves
-// room to try every pair of rooms.
-pub fn expect_fair_and_independent(coverings: [Covering]) {
-  require coverings.size == 400
-
-  draws = coverings.map(covering => covering.flips().map(flip => flip.direction is :up))
-  for room in 0..draws[0].size {
-    expect 140 <= draws.count(draw => draw[room]) <= 260
-    for other in 0..room {
-      expect 140 <= draws.count(draw => draw[room] == draw[other]) <= 260
-    }
-  }
 }
 
 test "a sweep tosses a separate coin for each of far more than 64 rooms" {

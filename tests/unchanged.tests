@@ -5,8 +5,9 @@ import random
 import sha256
 import shapes
 import tilings { Cell, Grid, Point, Region }
-import ./model
-import ./pillars { down, less, square, up }
+import ./helpers/floors { less, square }
+import ./helpers/model
+import ./helpers/moves { down, up }
 
 fn answers(grid: Grid, cells: [Cell]) -> Text {
   region = Region(grid, cells) catch :no_covering(reason) { return "{reason}" }
