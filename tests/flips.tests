@@ -1,7 +1,8 @@
 import random
 import shapes
-import tilings {
-  Cell, Corner, Covering, Direction, Flip, Grid, ImpossibleFlip, Point, Region, Tile,
+import tilings { Corner, Flip, Grid, ImpossibleFlip, Point, Region, Tile }
+import ./helpers/checks {
+  expect_between_extremes, expect_every_covering, expect_unlisted_flips_fail,
 }
 import ./helpers/model
 import ./helpers/moves { explore }
@@ -24,12 +25,7 @@ test "a flip turns two dominoes" {
 
 test "flips lead to every covering, and to nothing else" (grid: Grid, seed: u64) {
   cells = model.patch(grid, seed)
-  reached = explore(Region(grid, cells).lowest())
-  expected = model.coverings(grid, cells)
-  expect reached.size == expected.size
-  for covering in reached {
-    expect model.covers(grid, cells, covering.tiles()) and expected.has(Set.of(covering.tiles()))
-  }
+  expect_every_covering(grid, cells, explore(Region(grid, cells).lowest()))
 }
 
 test "flips lead to all of a hexagon's coverings" {
@@ -38,12 +34,7 @@ test "flips lead to all of a hexagon's coverings" {
 
 test "every covering lies between the lowest and the highest" (grid: Grid, seed: u64) {
   region = Region(grid, model.patch(grid, seed))
-  (low, high) = (region.lowest().height_map(), region.highest().height_map())
-  for covering in explore(region.lowest()) {
-    for i, corner in covering.height_map() {
-      expect low[i].height <= corner.height <= high[i].height
-    }
-  }
+  expect_between_extremes(region, explore(region.lowest()))
 }
 
 test "a flip changes only its own point and the tiles around it" (
@@ -101,17 +92,7 @@ test "each piece's first corner has height 0" {
 }
 
 test "a flip that isn't listed fails, and changes nothing" (grid: Grid, seed: u64) {
-  start = Region(grid, model.patch(grid, seed)).lowest()
-  var covering = copy start
-  for cell in model.surroundings(model.surroundings(start.cells())) {
-    for direction in Direction.all {
-      flip = Flip { at: Point { x: cell.x, y: cell.y }, direction }
-      if start.flips().has(flip) { continue }
-      expect covering.flip(flip) fails ImpossibleFlip { flip }
-      expect covering.lifted_by(flip) fails ImpossibleFlip { flip }
-      expect covering == start
-    }
-  }
+  expect_unlisted_flips_fail(Region(grid, model.patch(grid, seed)).lowest())
 }
 
 test "the height drops across a tile, and rises by 1 elsewhere" (grid: Grid, seed: u64) {

@@ -2,15 +2,14 @@
 // but one is known, and their borders wind and pinch far more than a box's.
 import random
 import tilings { Cell, Grid, Region, Tile }
+import ./helpers/checks { expect_between_extremes }
 import ./helpers/model
 
 fn check_accepted(region: Region, tiles: [Tile]) {
   covering = region.covering(tiles)
   expect Set.of(covering.tiles()) == Set.of(tiles)
   expect region.frozen_tiles().all(tile => tiles.has(tile))
-
-  (low, high) = (region.lowest().height_map(), region.highest().height_map())
-  for i, corner in covering.height_map() { expect low[i].height <= corner.height <= high[i].height }
+  expect_between_extremes(region, [covering])
 
   var walker = region.highest()
   for flip in walker.flips_to(covering) { walker.flip(flip) }

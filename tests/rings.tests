@@ -1,5 +1,8 @@
 // Compares the flips and heights of regions that have holes with the model's loops.
-import tilings { Cell, Corner, Covering, Direction, Flip, Grid, ImpossibleFlip, Point, Region }
+import tilings { Cell, Corner, Covering, Grid, Region }
+import ./helpers/checks {
+  expect_between_extremes, expect_every_covering, expect_unlisted_flips_fail,
+}
 import ./helpers/floors
 import ./helpers/loops { Loop }
 import ./helpers/model
@@ -46,30 +49,14 @@ test "the flips are the tight loops, and each moves what's inside it" (
   flips = tight.map(each => each.flip()).sorted_by(flip => (flip.at.y, flip.at.x))
   expect start.flips() == flips
   for turn in tight { check_turn(start, turn) }
-
-  var covering = copy start
-  for cell in model.surroundings(model.surroundings(cells)) {
-    for direction in Direction.all {
-      flip = Flip { at: Point { x: cell.x, y: cell.y }, direction }
-      if flips.has(flip) { continue }
-      expect covering.flip(flip) fails ImpossibleFlip { flip }
-      expect covering.lifted_by(flip) fails ImpossibleFlip { flip }
-      expect covering == start
-    }
-  }
+  expect_unlisted_flips_fail(start)
 }
 
 test "flips lead to every covering, and each lies between the extremes" (grid: Grid, seed: u64) {
   cells = floors.holed(grid, seed)
   region = Region(grid, cells)
-  (reached, expected) = (explore(region.lowest()), model.coverings(grid, cells))
-  expect reached.size == expected.size
-
-  (low, high) = (region.lowest().height_map(), region.highest().height_map())
-  for covering in reached {
-    expect expected.has(Set.of(covering.tiles())) and region.covering(covering.tiles()) == covering
-    for i, corner in covering.height_map() {
-      expect low[i].point == corner.point and low[i].height <= corner.height <= high[i].height
-    }
-  }
+  reached = explore(region.lowest())
+  expect_every_covering(grid, cells, reached)
+  expect_between_extremes(region, reached)
+  for covering in reached { expect region.covering(covering.tiles()) == covering }
 }
