@@ -1,7 +1,8 @@
 // Samples floors whose runs take millions of sweeps to meet, with limits and without.
 import shapes
 import tilings { Region, Sample }
-import ../test/stalling { verify }
+import ../test/helpers { verify }
+import ../test/stalling
 
 // Returns a sample's label, and how many flips it is from the lowest covering.
 fn summary(region: Region, sample: Sample) -> Text {

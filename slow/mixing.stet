@@ -2,7 +2,8 @@
 import random { Rng }
 import shapes
 import tilings { Covering, Region }
-import ../test/stalling { verify }
+import ../test/helpers { verify }
+import ../test/stalling
 
 // README.md has copies of this function and the next.
 fn unmet_of_ten(region: Region, sweeps: Size) -> Int {

@@ -2,11 +2,7 @@
 import random
 import shapes
 import tilings { Cell, Flip, Grid, Region, Tile }
-
-fn verify(what: Str, is_right: Bool) {
-  if not is_right { panic("wrong: {what}") }
-  Console.print("right: {what}")
-}
+import ./helpers { uniform_sample, verify }
 
 fn cover_a_million_squares() {
   order = 707
@@ -120,8 +116,7 @@ fn fill_a_hexagon() {
 
 // By the arctic circle theorem, a large diamond's top corner is all but surely laid in rows.
 fn sample_a_diamond() {
-  :uniform(covering) = Region(:squares, shapes.aztec_diamond(40)).sample(1) else panic("no limit")
-  tiles = covering.tiles()
+  tiles = uniform_sample(Region(:squares, shapes.aztec_diamond(40)), 1).tiles()
   top = tiles.filter(tile => tile.dark.y < 6)
   verify("the top of a diamond is brickwork", top.all(tile => tile.dark.y == tile.light.y))
   verify(

@@ -1,7 +1,8 @@
 // Lets one sample run out of sweeps. slow/limits.stet has the floors on which that takes longer.
 import shapes
 import tilings { Cell, Region }
-import ./stalling { verify }
+import ./helpers { verify }
+import ./stalling
 
 // The strip is frozen, so it lowers the limit without making a sweep longer. There are 972 cells.
 fn main() {

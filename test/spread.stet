@@ -2,14 +2,12 @@
 // known exactly about a uniform one. A fair sampler misses each bound once in some 15,000 tries.
 import shapes
 import tilings { Covering, Region }
+import ./helpers { uniform_sample, verify }
 
 const sample_count = 2000
 
 fn samples(region: Region) -> List<Covering> {
-  List.filled_by(sample_count, seed => {
-    :uniform(covering) = region.sample(u64(seed)) else panic("there was no limit")
-    covering
-  })
+  List.filled_by(sample_count, seed => uniform_sample(region, u64(seed)))
 }
 
 // Allows four standard errors. The variance's own error is that of a nearly normal distribution.
@@ -25,8 +23,7 @@ fn verify_spread(what: Str, values: [Int], mean: F64, variance: F64) {
   is_right = (total / count - mean).abs() <= 4.0 * (variance / count).sqrt()
     and (squares / count - variance).abs() <= 4.0 * variance * (2.0 / count).sqrt()
 
-  if not is_right { panic("wrong: {report}") }
-  Console.print("right: {report}")
+  verify(report, is_right)
 }
 
 // By Elkies, Kuperberg, Larsen and Propp, a uniform covering amounts to order - k fair coins for

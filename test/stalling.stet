@@ -34,8 +34,3 @@ pub fn cored_hexagon(side: Size, core: Size) -> Region {
     .filter(cell => not gaps.has(Cell { x: cell.x - right, y: cell.y - down }))
   Region(:triangles, cells)
 }
-
-pub fn verify(what: Str, is_right: Bool) {
-  if not is_right { panic("wrong: {what}") }
-  Console.print("right: {what}")
-}

@@ -2,6 +2,7 @@
 import random
 import shapes
 import tilings { BadTiles, Cell, Corner, Flip, Grid, ImpossibleFlip, Point, Region, Tile }
+import ../test/helpers { uniform_sample }
 import ./helpers/model
 
 // The two add up to an even number, so that each cell keeps its color.
@@ -42,8 +43,8 @@ test "moving a region moves all of its answers with it" {
   expect away.frozen_tiles() == shift.tiles(home.frozen_tiles())
   expect away.frozen_areas() == home.frozen_areas().map(area => shift.tiles(area))
 
-  :uniform(here) = home.sample(1) else panic("the runs on so small a floor meet")
-  :uniform(there) = away.sample(1) else panic("the runs on so small a floor meet")
+  here = uniform_sample(home, 1)
+  there = uniform_sample(away, 1)
   expect there.tiles() == shift.tiles(here.tiles()) and away.covering(there.tiles()) == there
   expect there.flips() == shift.flips(here.flips())
   expect there.height_map()

@@ -1,15 +1,11 @@
 import random
 import shapes
 import tilings { Covering, Grid, Region, Tile }
+import ../test/helpers { uniform_sample }
 import ./helpers/fairness { chi_squared, expect_fair_and_independent }
 import ./helpers/floors { frame, less, rooms, square }
 import ./helpers/model
 import ./helpers/moves { explore }
-
-fn uniform(region: Region, seed: u64) -> Covering {
-  :uniform(covering) = region.sample(seed) else panic("the runs on these floors meet")
-  covering
-}
 
 // Shuffles a covering with the numbers that a seed gives to the last sweeps before the present.
 fn replayed(start: Covering, seed: u64, sweeps: Size) -> Covering {
@@ -42,7 +38,7 @@ test "a sample is labeled uniform exactly when every covering leads to it" (
 
 test "a limit never changes which covering is labeled uniform" (seed: u64) {
   region = Region(:triangles, shapes.hexagon(2, 3, 2))
-  expected = uniform(region, seed)
+  expected = uniform_sample(region, seed)
   expect region.sample(seed, 1) is :unmet(_) and region.sample(seed, 10_000) == :uniform(expected)
   for limit in 0..40 {
     if region.sample(seed, limit) is :uniform(covering) { expect covering == expected }
@@ -67,20 +63,20 @@ test "all coverings are drawn equally often" {
 
   region = Region(grid, cells)
   var counts = Map<List<Tile>, Int>()
-  for seed in 0..4000 { counts.increment(uniform(region, u64(seed)).tiles()) }
+  for seed in 0..4000 { counts.increment(uniform_sample(region, u64(seed)).tiles()) }
   expect counts.size == outcomes and chi_squared(counts, outcomes) < bound
 }
 
 test "all 1,444 coverings around a pillar are drawn equally often" {
   region = Region(:squares, less(square(0, 0, 6), square(2, 2, 2)))
   var counts = Map<List<Tile>, Int>()
-  for seed in 0..30_000 { counts.increment(uniform(region, u64(seed)).tiles()) }
+  for seed in 0..30_000 { counts.increment(uniform_sample(region, u64(seed)).tiles()) }
   expect counts.size == 1444 and chi_squared(counts, 1444) < 1615.0
 }
 
 test "a large region's sample is where hundreds of sweeps lead" (seed: u64) {
   region = Region(:squares, shapes.aztec_diamond(10))
-  covering = uniform(region, seed)
+  covering = uniform_sample(region, seed)
   var sweeps = 1
   while region.sample(seed, sweeps) is :unmet(_) { sweeps *= 2 }
   expect sweeps > 64
@@ -90,5 +86,5 @@ test "a large region's sample is where hundreds of sweeps lead" (seed: u64) {
 
 test "far more than 64 rooms are each sampled fairly, and no two go together" {
   region = rooms(150)
-  expect_fair_and_independent(List.filled_by(400, seed => uniform(region, u64(seed))))
+  expect_fair_and_independent(List.filled_by(400, seed => uniform_sample(region, u64(seed))))
 }

@@ -5,13 +5,14 @@ import random
 import sha256
 import shapes
 import tilings { Cell, Grid, Point, Region }
+import ../test/helpers { uniform_sample }
 import ./helpers/floors { less, square }
 import ./helpers/model
 import ./helpers/moves { down, up }
 
 fn answers(grid: Grid, cells: [Cell]) -> Text {
   region = Region(grid, cells) catch :no_covering(reason) { return "{reason}" }
-  :uniform(sample) = region.sample(1) else panic("there was no limit")
+  sample = uniform_sample(region, 1)
   var shuffled = region.highest(), rng = random.new(2)
   shuffled.shuffle(edit rng, 9)
   """
@@ -46,7 +47,7 @@ fn room_with_a_pillar() -> Region { Region(:squares, less(square(0, 0, 6), squar
 
 test "a room with a pillar gets the sample that it always has" {
   region = room_with_a_pillar()
-  :uniform(sample) = region.sample(1) else panic("the runs on so small a floor meet")
+  sample = uniform_sample(region, 1)
   expect region.lowest().distance_to(sample) == 7
   expect sample.flips() == [
     down(1, 1),
@@ -75,7 +76,7 @@ test "a hexagon that lacks its middle gets the sample that it always has" {
   center = Point { x: 6, y: 3 }
   cells = shapes.hexagon(3, 3, 3).filter(cell => not Grid.triangles.corners(cell).has(center))
   region = Region(:triangles, cells)
-  :uniform(sample) = region.sample(1) else panic("the runs on so small a floor meet")
+  sample = uniform_sample(region, 1)
   expect region.lowest().distance_to(sample) == 4
   expect sample.flips() == [
     up(6, 1),
