@@ -8,6 +8,7 @@ part proofs/extremes
 
 import graph { Graph, Network }
 import ./bottleneck { Bottleneck }
+import ./edges
 import ./heights { Direction }
 import ./mesh { Mesh, after, before }
 import ./ranking
@@ -62,17 +63,13 @@ pub fn find(mesh: Mesh, border: [Int?]) -> Extremes fails Bottleneck {
 pub fn from_base(mesh: Mesh) -> Extremes {
   claim if mesh.is_sound() { result.fit(mesh) }
 
-  var edges = List<(Int, Int)>(), lengths = List<u32>()
-  for number, face in mesh.faces {
-    if not face.cell.is_dark() { continue }
-    for side in 0..mesh.grid.side_count {
-      edges.push(mesh.ends(number, side))
-      lengths.push(u32(1 - mesh.shift(number, side)))
-    }
-  }
+  var lengths = List<u32>()
+  sides = edges.of_dark_sides(mesh, (face, side) => {
+    lengths.push(u32(1 - mesh.shift(face, side)))
+    mesh.ends(face, side)
+  })
 
-  outgoing =
-    Network.from_edges(mesh.points.size, edges) else panic("the region has over 2^30 sides")
+  outgoing = edges.to_network(mesh.points.size, sides)
   depths = distances_from_border(mesh, outgoing.reversed(), lengths)
   highest = distances_from_border(mesh, outgoing, lengths)
   bounds = Extremes { lowest: depths.map(depth => -depth), highest }
@@ -134,15 +131,11 @@ fn find_shortcut(incoming: Graph, border: [Int?], highest: [Int]) -> List<Size>?
 
 // Returns a graph of the nodes, with an edge for each side that's between two faces.
 fn inner_sides(mesh: Mesh) -> Graph {
-  var edges = List<(Int, Int)>()
-  for number, face in mesh.faces {
-    if not face.cell.is_dark() { continue }
-    for side in 0..mesh.grid.side_count {
-      if face.across[side] is not none { edges.push(mesh.ends(number, side)) }
-    }
-  }
+  sides = edges.of_dark_sides(mesh, (face, side) => {
+    if mesh.faces[face].across[side] is none { none } else { mesh.ends(face, side) }
+  })
 
-  Graph.from_edges(mesh.points.size, edges) else panic("the region has over 2^30 sides")
+  edges.to_graph(mesh.points.size, sides)
 }
 
 data Offer { node: Size, height: Int }

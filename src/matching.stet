@@ -3,8 +3,8 @@
 // Thurston's method is quicker, but starts from the heights of the whole border, and those around a
 // hole aren't known in advance.
 
-import graph { Graph, Network }
 import ./bottleneck { Bottleneck }
+import ./edges
 import ./mesh { Mesh }
 
 // Returns the other face of each face's tile. Fails if there is no covering.
@@ -13,13 +13,13 @@ pub fn find(mesh: Mesh) -> List<Size> fails Bottleneck {
 
   (source, sink) = (mesh.faces.size, mesh.faces.size + 1)
   pairs = neighbors(mesh)
-  var edges = copy pairs
+  var pipes = copy pairs
   for number, face in mesh.faces {
-    edges.push(if face.cell.is_dark() { (source, number) } else { (number, sink) })
+    pipes.push(if face.cell.is_dark() { (source, number) } else { (number, sink) })
   }
 
-  network = Network.from_edges(sink + 1, edges) else panic("the region has over 2^30 sides")
-  flow = network.max_flow(source, sink, List.filled(edges.size, u32(1)))
+  network = edges.to_network(sink + 1, pipes)
+  flow = network.max_flow(source, sink, List.filled(pipes.size, u32(1)))
 
   // The cells that could still get more flow include each dark one that's left over. They also
   // include every neighbor of their dark cells, and each of those has a partner among them.
@@ -46,19 +46,10 @@ pub fn blocks(mesh: Mesh, partners: [Size]) -> List<u32> {
     if not face.cell.is_dark() { steps.push((number, partners[number])) }
   }
 
-  loops = Graph.from_edges(mesh.faces.size, steps) else panic("the region has over 2^30 sides")
-  loops.strongly_connected_components().labels
+  edges.to_graph(mesh.faces.size, steps).strongly_connected_components().labels
 }
 
 // Returns every two faces that share a side, with the dark one first.
 fn neighbors(mesh: Mesh) -> List<(Int, Int)> {
-  var pairs = List<(Int, Int)>()
-  for number, face in mesh.faces {
-    if not face.cell.is_dark() { continue }
-    for across in face.across {
-      if across is some(other) { pairs.push((number, other)) }
-    }
-  }
-
-  pairs
+  edges.of_dark_sides(mesh, (face, side) => (face, try mesh.faces[face].across[side]))
 }

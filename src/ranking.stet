@@ -4,7 +4,7 @@
 // first. If there is one, no nodes are waiting for each other in a circle, where they could only
 // move all at once. That's what makes single flips enough, and the proofs rely on it.
 
-import graph { Graph }
+import ./edges
 import ./heights
 import ./mesh { Mesh }
 
@@ -49,17 +49,12 @@ fn check(mesh: Mesh, surface: [Int], ranks: List<Int>) -> Bool {
 }
 
 fn find(mesh: Mesh, surface: [Int]) -> List<Int>? {
-  var waits = List<(Int, Int)>()
-  for number, face in mesh.faces {
-    if not face.cell.is_dark() { continue }
-    for side in 0..mesh.grid.side_count {
-      (first, second) = in_turn(mesh, surface, number, side)
-      if first != second { waits.push((second, first)) }
-    }
-  }
+  waits = edges.of_dark_sides(mesh, (face, side) => {
+    (first, second) = in_turn(mesh, surface, face, side)
+    if first == second { none } else { (second, first) }
+  })
 
-  waiting = Graph.from_edges(surface.size, waits) else panic("the region has over 2^30 sides")
-  order = waiting.reverse_toposort() catch _ { return none }
+  order = edges.to_graph(surface.size, waits).reverse_toposort() catch _ { return none }
   var ranks = List.filled(surface.size, 0)
   for rank, node in order { ranks[node] = rank }
   ranks
