@@ -19,20 +19,12 @@ pub fn Mesh.divided(self, partners: [Size], blocks: [u32]) -> Mesh {
   claim result.is_sound() and result.grid == @grid and result.cells() == @cells()
   claim result.is_divided
 
-  var faces = List.filled_by(@faces.size, number => @walled_face(number, partners, blocks))
+  faces = List.filled_by(@faces.size, number => @walled_face(number, partners, blocks))
   first_slots = join_borders(@grid, faces)
-  (points, inner_count) =
-    number_corners(@grid, edit faces, first_slots, find_loops(@grid, faces, first_slots))
-
-  links = link_nodes(@grid, faces, inner_count)
-  mesh = Mesh { grid: @grid, faces, points, links, face_numbers: @face_numbers, is_divided: true }
-  if not mesh.check_walls()
-      or not mesh.check_sides()
-      or not mesh.check_order()
-      or not mesh.check_links() {
-    panic("the mesh was divided wrongly")
-  }
-
+  nodes = find_loops(@grid, faces, first_slots)
+  var mesh = assemble(@grid, faces, @face_numbers, first_slots, nodes)
+  mesh.is_divided = true
+  if not mesh.check_walls() or not mesh.check() { panic("the mesh was divided wrongly") }
   mesh
 }
 

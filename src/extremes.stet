@@ -53,9 +53,7 @@ pub fn find(mesh: Mesh, border: [Int?]) -> Extremes fails Bottleneck {
 
   // Upside down, and with its sides reversed, the lowest covering is the highest.
   depths = greatest_heights(incoming, border.map(known => known.map(height => -height)))
-  bounds = Extremes { lowest: depths.map(depth => -depth), highest }
-  if not bounds.check(mesh) { panic("the extremes that were found are wrong") }
-  bounds
+  checked(mesh, depths, highest)
 }
 
 // This is for a divided mesh, whose border is at 0. There a side's length is how much more the
@@ -72,9 +70,7 @@ pub fn from_base(mesh: Mesh) -> Extremes {
   outgoing = edges.to_network(mesh.points.size, sides)
   depths = distances_from_border(mesh, outgoing.reversed(), lengths)
   highest = distances_from_border(mesh, outgoing, lengths)
-  bounds = Extremes { lowest: depths.map(depth => -depth), highest }
-  if not bounds.check(mesh) { panic("the extremes that were found are wrong") }
-  bounds
+  checked(mesh, depths, highest)
 }
 
 fn distances_from_border(mesh: Mesh, sides: Network, lengths: [u32]) -> List<Int> {
@@ -85,6 +81,15 @@ fn distances_from_border(mesh: Mesh, sides: Network, lengths: [u32]) -> List<Int
   List.filled_by(mesh.points.size, node => {
     paths.cost(node) else panic("a path leads to every node from the border")
   })
+}
+
+// depths has the lowest covering's heights, upside down.
+fn checked(mesh: Mesh, depths: [Int], take highest: List<Int>) -> Extremes {
+  claim if mesh.is_sound() { result.fit(mesh) }
+
+  bounds = Extremes { lowest: depths.map(depth => -depth), highest }
+  if not bounds.check(mesh) { panic("the extremes that were found are wrong") }
+  bounds
 }
 
 // A covering that can't flip down anywhere is the lowest, and one that can't flip up is the

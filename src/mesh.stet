@@ -85,17 +85,12 @@ pub fn Mesh.new(grid: Grid, cells: [Cell]) -> Mesh {
     face_numbers[cell] = number
   }
 
-  var faces = ordered.map(cell => unnumbered_face(grid, cell, face_numbers))
+  faces = ordered.map(cell => unnumbered_face(grid, cell, face_numbers))
   first_slots = join_corners(grid, faces, (_, _) => true).labels(slot(faces.size, 0))
   nodes = find_nodes(grid, faces, first_slots)
-  (points, inner_count) = number_corners(grid, edit faces, first_slots, nodes)
-  prove faces.map(face => face.cell) == ordered
-  links = link_nodes(grid, faces, inner_count)
-  mesh = Mesh { grid, faces, points, links, face_numbers }
-  if not mesh.check_sides() or not mesh.check_order() or not mesh.check_links() {
-    panic("the mesh was built wrongly")
-  }
-
+  mesh = assemble(grid, faces, face_numbers, first_slots, nodes)
+  prove mesh.cells() == ordered
+  if not mesh.check() { panic("the mesh was built wrongly") }
   mesh
 }
 
@@ -165,6 +160,19 @@ fn unnumbered_face(grid: Grid, cell: Cell, face_numbers: Map<Cell, Size>) -> Fac
 pub fn slot(face: Int, corner: Int) -> Size { 4 * face + corner }
 
 data Node { slot: Size, point: Point, is_on_border: Bool }
+
+// Numbers the nodes and links them. first_slots has, for each slot, the one that its node goes by.
+fn assemble(
+  grid: Grid,
+  take faces: List<Face>,
+  take face_numbers: Map<Cell, Size>,
+  first_slots: [Size],
+  take nodes: List<Node>,
+) -> Mesh {
+  (points, inner_count) = number_corners(grid, edit faces, first_slots, nodes)
+  links = link_nodes(grid, faces, inner_count)
+  Mesh { grid, faces, points, links, face_numbers }
+}
 
 // Fills in the faces' corners. Returns each node's point, and the number of inner nodes.
 fn number_corners(

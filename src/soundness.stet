@@ -21,6 +21,9 @@ pub spec fn Mesh.is_sound(self) -> Bool {
     }
 }
 
+// Checks the nodes and their links. Only a divided mesh has walls to check as well.
+fn Mesh.check(self) -> Bool { @check_sides() and @check_order() and @check_links() }
+
 // Whether a face names every neighbor that it has in the region, so that none is walled off.
 spec fn sees_neighbors(grid: Grid, face: Face, face_numbers: Map<Cell, Size>) -> Bool {
   opaque
