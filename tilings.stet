@@ -99,21 +99,31 @@ pub fn Region.new(grid: Grid, cells: [Cell]) -> Region fails Refusal {
 
   whole = Mesh(grid, cells)
   {
-    border_heights = border.heights(whole) catch hole {
-      if not hole.is_real(grid, cells) { panic("the hole that was found isn't one") }
-      return region_with_holes(whole)
+    match border.follow(whole) {
+      :solid(border_heights) => solid_region(whole, border_heights)
+      :holed(hole) => {
+        if not hole.is_real(grid, cells) { panic("the hole that was found isn't one") }
+        holed_region(whole)
+      }
     }
-
-    bounds = extremes.find(whole, border_heights)
-    if not peeling.confirm(whole) { panic("the region has a hole that wasn't found") }
-    Region { mesh: Frozen.of(whole), relief: none, bounds }
   } catch reason {
     if not reason.is_real(grid, cells) { panic("the bottleneck that was found isn't one") }
     fail Refusal.no_covering(reason)
   }
 }
 
-fn region_with_holes(whole: Mesh) -> Region fails Bottleneck {
+// Without holes, the border's heights are known, and the extremes are found from those.
+fn solid_region(take mesh: Mesh, border_heights: [Int?]) -> Region fails Bottleneck {
+  proved require mesh.is_sound(), not mesh.is_divided
+
+  bounds = extremes.find(mesh, border_heights)
+  if not peeling.confirm(mesh) { panic("the region has a hole that wasn't found") }
+  Region { mesh: Frozen.of(mesh), relief: none, bounds }
+}
+
+// With holes, any one covering is found first. It divides the mesh, and the extremes are found from
+// there.
+fn holed_region(whole: Mesh) -> Region fails Bottleneck {
   proved require whole.is_sound()
   claim if succeeds {
     result.grid() == whole.grid and result.cells() == whole.cells()

@@ -6,10 +6,13 @@ import ./mesh { Mesh }
 // One side of the border, going around with the region on the right.
 data Step { to: Size, rise: Int }
 
-// Returns the height of each node on the border, and none for the inner ones. Each piece starts
-// from 0 at its first point in reading order. The heights are only of use if each piece has as many
-// dark cells as light ones, since otherwise they don't come back to 0.
-pub fn heights(mesh: Mesh) -> List<Int?> fails Hole {
+// A solid region's border has a height for each of its nodes, and none for the inner ones. Around a
+// hole, the heights aren't known in advance.
+pub type Border = solid(List<Int?>) | holed(Hole)
+
+// Each piece starts from 0 at its first point in reading order. The heights are only of use if each
+// piece has as many dark cells as light ones, since otherwise they don't come back to 0.
+pub fn follow(mesh: Mesh) -> Border {
   steps = steps_by_node(mesh)
   var known = List<Int?>.filled(mesh.points.size, none)
   for number, first in mesh.pieces((_, _) => true) {
@@ -25,8 +28,7 @@ pub fn heights(mesh: Mesh) -> List<Int?> fails Hole {
     }
   }
 
-  if find_hole(mesh, known) is some(hole) { fail hole }
-  known
+  if find_hole(mesh, known) is some(hole) { :holed(hole) } else { :solid(known) }
 }
 
 fn steps_by_node(mesh: Mesh) -> List<Step?> {

@@ -1,10 +1,9 @@
 import ../shapes
-import ./border
-import ./helpers { divided }
+import ./helpers { divided, solid_extremes }
 
 test "the check accepts only the real extremes" {
   mesh = Mesh(:squares, shapes.rectangle(2, 2))
-  Extremes { lowest, highest } = find(mesh, border.heights(mesh))
+  Extremes { lowest, highest } = solid_extremes(mesh)
   expect Extremes { lowest, highest }.check(mesh)
   expect not Extremes { lowest: highest, highest }.check(mesh)
   expect not Extremes { lowest, highest: lowest }.check(mesh)

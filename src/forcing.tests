@@ -1,7 +1,6 @@
 import ../shapes
-import ./border
 import ./extremes { Extremes }
-import ./helpers { divided }
+import ./helpers { divided, solid_extremes }
 import ./route
 
 fn check_forcing(mesh: Mesh, start: [Int], far_end: [Int], direction: Direction) {
@@ -26,7 +25,7 @@ fn check_both_ways(mesh: Mesh, bounds: Extremes) {
 
 test "a node can be forced toward an extreme unless it's already there" {
   mesh = each(Mesh(:squares, shapes.rectangle(6, 5)), Mesh(:triangles, shapes.hexagon(2, 3, 4)))
-  check_both_ways(mesh, extremes.find(mesh, border.heights(mesh)))
+  check_both_ways(mesh, solid_extremes(mesh))
 }
 
 test "a ring is forced, and waited for, like any other node" {
@@ -36,7 +35,7 @@ test "a ring is forced, and waited for, like any other node" {
 
 test "a cube in a row needs only the cubes before it" {
   mesh = Mesh(:triangles, shapes.hexagon(1, 1, 5))
-  lowest = extremes.find(mesh, border.heights(mesh)).lowest
+  lowest = solid_extremes(mesh).lowest
   lengths =
     List.filled_by(mesh.links.size, node => force(mesh, lowest, node, :up)?.flips.size else 0)
   expect lengths.sorted() == [1, 2, 3, 4, 5]

@@ -9,13 +9,7 @@ test "a mesh can be peeled exactly when it has no hole" {
   for first in box {
     for second in box {
       mesh = Mesh(grid, box.filter(cell => cell != first and cell != second))
-      is_solid = {
-        _ = border.heights(mesh)
-        true
-      } catch _ {
-        false
-      }
-
+      is_solid = border.follow(mesh) is :solid(_)
       expect confirm(mesh) == is_solid
       holes += Int(not is_solid)
     }

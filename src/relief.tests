@@ -1,7 +1,6 @@
 import ../shapes
-import ./border
 import ./extremes
-import ./helpers { divided }
+import ./helpers { divided, solid_extremes }
 
 fn lowest_heights(picture: Str) -> List<Corner> {
   blocks = divided(picture)
@@ -12,7 +11,7 @@ fn lowest_heights(picture: Str) -> List<Corner> {
 test "without holes, a relief gives the heights that Thurston's method does" {
   picture = each("####\n####\n####", "##..##\n######", "###\n#.#\n.##\n.#.", ".##.##")
   whole = Mesh(:squares, shapes.drawn(picture))
-  lowest = extremes.find(whole, border.heights(whole)).lowest
+  lowest = solid_extremes(whole).lowest
   corners = lowest_heights(picture)
   expect corners.size == lowest.size
   for node, height in lowest {
