@@ -19,7 +19,7 @@ import ./src/mesh { Mesh }
 import ./src/mixing
 import ./src/peeling
 import ./src/proofs/thurston
-import ./src/relief { Relief }
+import ./src/relief
 import ./src/route
 
 pub type Grid = grid.Grid
@@ -63,15 +63,13 @@ DifferentRegions is Shown {
   fn text(self) -> LogLine { "the coverings are of different regions" }
 }
 
-// A set of cells that has at least one covering. It has a relief if it has holes. Otherwise its
-// nodes are its corners, and their heights are the height map.
-pub type Region { mesh: Frozen<Mesh>, relief: Frozen<Relief>?, bounds: extremes.Extremes }
+// A set of cells that has at least one covering.
+pub type Region { mesh: Frozen<Mesh>, bounds: extremes.Extremes }
   claim @bounds.fit(@mesh)
   claim peeling.is_possible(@mesh)
-  claim @mesh.is_divided == (@relief is not none)
 
-// One way to cover a region. It shares the region's layout, so a copy only costs its heights.
-pub type Covering { mesh: Frozen<Mesh>, relief: Frozen<Relief>?, heights: List<Int> }
+// One way to cover a region. It shares the region's mesh, so a copy only costs its heights.
+pub type Covering { mesh: Frozen<Mesh>, heights: List<Int> }
   claim heights.fit(@mesh, @heights)
 
 pub Covering is Equal
@@ -114,11 +112,11 @@ pub fn Region.new(grid: Grid, cells: [Cell]) -> Region fails Refusal {
 
 // Without holes, the border's heights are known, and the extremes are found from those.
 fn solid_region(take mesh: Mesh, border_heights: [Int?]) -> Region fails Bottleneck {
-  proved require mesh.is_sound(), not mesh.is_divided
+  proved require mesh.is_sound(), not mesh.is_divided()
 
   bounds = extremes.find(mesh, border_heights)
   if not peeling.confirm(mesh) { panic("the region has a hole that wasn't found") }
-  Region { mesh: Frozen.of(mesh), relief: none, bounds }
+  Region { mesh: Frozen.of(mesh), bounds }
 }
 
 // With holes, any one covering is found first. It divides the mesh, and the extremes are found from
@@ -133,12 +131,11 @@ fn holed_region(whole: Mesh) -> Region fails Bottleneck {
   mesh = whole.divided(partners, matching.blocks(whole, partners))
   bounds = extremes.from_base(mesh)
   if not peeling.confirm(mesh) { panic("a block has a gap that isn't a ring's") }
-  relief = Frozen.of(Relief(whole, mesh))
-  Region { mesh: Frozen.of(mesh), relief, bounds }
+  Region { mesh: Frozen.of(mesh), bounds }
 }
 
 // Whether the region is stored as one without holes is, with a height for each corner.
-pub spec fn Region.is_solid(self) -> Bool { not @mesh.is_divided and @relief is none }
+pub spec fn Region.is_solid(self) -> Bool { not @mesh.is_divided() }
 
 pub fn Region.grid(self) -> Grid { @mesh.grid }
 
@@ -147,9 +144,7 @@ pub fn Region.cells(self) -> List<Cell> { @mesh.cells() }
 
 // Whether a covering is one of this region's.
 pub spec fn Region.owns(self, covering: Covering) -> Bool {
-  identical(covering.mesh, @mesh)
-    and identical(covering.relief, @relief)
-    and @bounds.admit(@mesh, covering.heights)
+  identical(covering.mesh, @mesh) and @bounds.admit(@mesh, covering.heights)
 }
 
 // Whether a covering has exactly these tiles, whichever cell of each they call dark.
@@ -171,7 +166,7 @@ pub proof fn Region.owns_every_laying(self, tiles: [Tile]) {
     thurston.heights_describe(@mesh, surface, tiles)
 
     // This is the covering that the claim says exists.
-    laid = Covering { mesh: @mesh, relief: @relief, heights: surface }
+    laid = Covering { mesh: @mesh, heights: surface }
 
     // It has the region's border, and the caller's tiles.
     prove @owns(laid) and laid.is_made_of(tiles)
@@ -190,7 +185,7 @@ pub fn Region.lowest(self) -> Covering {
     if @owns(other) { result.is_below(other) }
   }
 
-  Covering { mesh: @mesh, relief: @relief, heights: @bounds.lowest }
+  Covering { mesh: @mesh, heights: @bounds.lowest }
 }
 
 // Returns the covering that no other is above at any point.
@@ -200,7 +195,7 @@ pub fn Region.highest(self) -> Covering {
     if @owns(other) { other.is_below(result) }
   }
 
-  Covering { mesh: @mesh, relief: @relief, heights: @bounds.highest }
+  Covering { mesh: @mesh, heights: @bounds.highest }
 }
 
 // Whether every way of laying tiles on the region has this one, which names its dark cell first.
@@ -259,7 +254,7 @@ pub fn Region.sample(self, seed: u64, max_sweeps: Size? = none) -> Sample {
 
   coupling.Runs { low, high, sweeps } =
     coupling.couple(@mesh, @bounds, seed, @sweep_limit(max_sweeps))
-  covering = Covering { mesh: @mesh, relief: @relief, heights: low }
+  covering = Covering { mesh: @mesh, heights: low }
   if covering.heights != high { return :unmet(covering) }
 
   prove every start: Covering {
@@ -277,7 +272,7 @@ pub fn Region.sample(self, seed: u64, max_sweeps: Size? = none) -> Sample {
 fn Region.sweep_limit(self, given: Size?) -> Size? {
   claim if given is not none or @is_solid() { result == given }
 
-  if given is not none or @relief is none { return given }
+  if given is not none or not @mesh.is_divided() { return given }
   max(1_000_000, 1_000_000_000 / @mesh.faces.size)
 }
 
@@ -301,7 +296,7 @@ pub fn Region.covering(self, tiles: [Tile]) -> Covering fails BadTiles {
     if succeeds and @owns(other) and other.is_made_of(tiles) { other == result }
   }
 
-  Covering { mesh: @mesh, relief: @relief, heights: from_tiles.heights_of(@mesh, @bounds, tiles) }
+  Covering { mesh: @mesh, heights: from_tiles.heights_of(@mesh, @bounds, tiles) }
 }
 
 pub fn Covering.grid(self) -> Grid { @mesh.grid }
@@ -338,11 +333,7 @@ pub fn Covering.tile_at(self, cell: Cell) -> Tile? {
 // Where the region is pinched, or along a seam, a point is listed once for each part that meets
 // there, since they can differ.
 pub fn Covering.height_map(self) -> List<Corner> {
-  var corners = match @relief {
-    some(relief) => relief.corners(@heights)
-    none => List.filled_by(@heights.size, node => @corner(node))
-  }
-
+  var corners = relief.corners(@mesh, @heights)
   corners.sort_by(corner => (corner.point.y, corner.point.x))
   corners
 }
@@ -350,15 +341,7 @@ pub fn Covering.height_map(self) -> List<Corner> {
 // Returns a cell's part of the height map, in the order of Grid.corners, or none if the cell is
 // outside the region.
 pub fn Covering.corners_of(self, cell: Cell) -> List<Corner>? {
-  face = try @mesh.face_at(cell)
-  List.filled_by(@mesh.grid.side_count, corner => match @relief {
-    some(relief) => relief.corner_of(@heights, face, corner)
-    none => @corner(@mesh.faces[face].corners[corner])
-  })
-}
-
-fn Covering.corner(self, node: Size) -> Corner {
-  Corner { point: @mesh.points[node], height: @heights[node] }
+  relief.corners_of(@mesh, @heights, try @mesh.face_at(cell))
 }
 
 // Whether a flip names an inner point or a ring, and moving its height would leave a covering.
@@ -428,7 +411,11 @@ pub fn Covering.shuffle(edit self, edit rng: Rng, sweeps: Size) {
 }
 
 // Whether both have the same grid and cells, even if those came from separate calls.
-pub spec fn Covering.shares_region_with(self, other: Covering) -> Bool { @mesh == other.mesh }
+pub spec fn Covering.shares_region_with(self, other: Covering) -> Bool {
+  (ours, theirs) = (@mesh, other.mesh)
+  (ours.grid, ours.faces, ours.points, ours.links, ours.is_divided())
+    == (theirs.grid, theirs.faces, theirs.points, theirs.links, theirs.is_divided())
+}
 
 // Whether this is where the first count flips lead from another covering.
 pub spec fn Covering.is_reached(self, start: Covering, flips: [Flip], count: Int) -> Bool {
@@ -449,7 +436,7 @@ pub fn Covering.flips_to(self, goal: Covering) -> List<Flip> fails DifferentRegi
     }
   }
 
-  if @mesh != goal.mesh { fail DifferentRegions {} }
+  if not @mesh.matches(goal.mesh) { fail DifferentRegions {} }
   route.find(@mesh, @heights, goal.heights)
 }
 
@@ -458,7 +445,7 @@ pub fn Covering.distance_to(self, goal: Covering) -> Size fails DifferentRegions
   claim succeeds == @shares_region_with(goal)
   claim if succeeds { result == route.fewest_flips(@mesh, @heights, goal.heights) }
 
-  if @mesh != goal.mesh { fail DifferentRegions {} }
+  if not @mesh.matches(goal.mesh) { fail DifferentRegions {} }
   route.distance(@mesh, @heights, goal.heights)
 }
 

@@ -17,13 +17,13 @@ part of mesh
 pub fn Mesh.divided(self, partners: [Size], blocks: [u32]) -> Mesh {
   proved require @is_sound()
   claim result.is_sound() and result.grid == @grid and result.cells() == @cells()
-  claim result.is_divided
+  claim result.is_divided()
 
   faces = List.filled_by(@faces.size, number => @walled_face(number, partners, blocks))
   first_slots = join_borders(@grid, faces)
   nodes = find_loops(@grid, faces, first_slots)
   var mesh = assemble(@grid, faces, @face_numbers, first_slots, nodes)
-  mesh.is_divided = true
+  mesh.relief = Frozen.of(Relief(self, mesh))
   if not mesh.check_walls() or not mesh.check() { panic("the mesh was divided wrongly") }
   mesh
 }

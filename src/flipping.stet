@@ -106,7 +106,7 @@ pub proof fn node_is_found(mesh: Mesh, node: Int) {
 // A cell's tile depends only on the heights at its corners.
 pub proof fn other_tiles_stay(mesh: Mesh, surface: [Int], flip: Flip, face: Int) {
   require heights.fit(mesh, surface), is_possible(mesh, surface, flip), 0 <= face < mesh.faces.size
-  require not mesh.is_divided, not mesh.grid.has_corner(mesh.faces[face].cell, flip.at)
+  require not mesh.is_divided(), not mesh.grid.has_corner(mesh.faces[face].cell, flip.at)
   claim heights.mate(mesh, flipped(mesh, surface, flip), face) == heights.mate(mesh, surface, face)
 }
 

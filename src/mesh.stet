@@ -12,6 +12,7 @@ part dividing, soundness
 
 import graph { UnionFind }
 import ./grid { Cell, Grid, Point }
+import ./relief { Relief }
 
 // Side n runs from corners[n] to the following corner, and has the face across[n] beyond it, unless
 // it's on the border. Along it, the height rises by shifts[n] more than it does from node to node.
@@ -65,14 +66,15 @@ pub type Mesh {
   // This has an entry for each inner node.
   pub readonly links: List<Links>,
   face_numbers: Map<Cell, Size>,
-  pub readonly is_divided: Bool = false,
+  // Only a divided mesh has this. In any other, the nodes' heights are the height map.
+  pub readonly relief: Frozen<Relief>? = none,
 }
 
 pub Mesh is Equal
 
 // The cells may come in any order, and one that's repeated counts once.
 pub fn Mesh.new(grid: Grid, cells: [Cell]) -> Mesh {
-  claim result.is_sound() and result.grid == grid and not result.is_divided
+  claim result.is_sound() and result.grid == grid and not result.is_divided()
   claim every cell: Cell { result.cells().has(cell) == cells.has(cell) }
 
   var ordered = cells.sorted_by(cell => (cell.y, cell.x))
@@ -92,6 +94,19 @@ pub fn Mesh.new(grid: Grid, cells: [Cell]) -> Mesh {
   prove mesh.cells() == ordered
   if not mesh.check() { panic("the mesh was built wrongly") }
   mesh
+}
+
+// A region's mesh is divided exactly when the region has holes.
+pub fn Mesh.is_divided(self) -> Bool { @relief is not none }
+
+// Whether two meshes are of the same region. The face numbers and the relief follow from the rest,
+// so `==` would give the same answer, but take longer.
+pub fn Mesh.matches(self, other: Mesh) -> Bool {
+  @grid == other.grid
+    and @faces == other.faces
+    and @points == other.points
+    and @links == other.links
+    and @is_divided() == other.is_divided()
 }
 
 pub fn Mesh.cells(self) -> List<Cell> { @faces.map(face => face.cell) }
@@ -124,7 +139,7 @@ pub fn Mesh.shift(self, face: Int, side: Int) -> Int { @faces[face].shifts[side]
 
 // Returns the face beyond a side, even if that's a wall between two blocks.
 pub fn Mesh.beyond(self, face: Face, side: Int) -> Size? {
-  if not @is_divided { return face.across[side] }
+  if not @is_divided() { return face.across[side] }
   face.across[side] else @face_at(try @grid.neighbor(face.cell, side))
 }
 

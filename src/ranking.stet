@@ -31,7 +31,7 @@ pub fn confirm(mesh: Mesh, surface: List<Int>) -> Bool {
   claim if result { is_possible(mesh, surface) }
 
   // Where there are no shifts, the lower end of a side is the one that goes first.
-  if not mesh.is_divided { return check(mesh, surface, surface) }
+  if not mesh.is_divided() { return check(mesh, surface, surface) }
   find(mesh, surface) is some(ranks) and check(mesh, surface, ranks)
 }
 

@@ -1,4 +1,4 @@
-// The height map of a region that has holes.
+// Turns a covering's stored heights into its height map. Without holes, the two are the same.
 //
 // A divided mesh only stores how far each node has moved within its block. A corner's height is its
 // height in the base covering, plus that of its node, plus that of every ring around its block.
@@ -45,12 +45,26 @@ pub fn Relief.new(whole: Mesh, divided: Mesh) -> Relief {
 }
 
 // Returns every corner, with one for each part that meets at a pinch or a seam.
-pub fn Relief.corners(self, surface: [Int]) -> List<Corner> {
-  @marks.map(mark => @corner(surface, mark))
+pub fn corners(mesh: Mesh, surface: [Int]) -> List<Corner> {
+  match mesh.relief {
+    none => List.filled_by(surface.size, node => node_corner(mesh, surface, node))
+    some(relief) => relief.marks.map(mark => relief.corner(surface, mark))
+  }
 }
 
-pub fn Relief.corner_of(self, surface: [Int], face: Size, corner: Int) -> Corner {
-  @corner(surface, @marks[@mark_numbers[slot(face, corner)]])
+// Returns those that one face has, in the order of Grid.corners.
+pub fn corners_of(mesh: Mesh, surface: [Int], face: Size) -> List<Corner> {
+  count = mesh.grid.side_count
+  match mesh.relief {
+    none => mesh.faces[face].corners[..count].map(node => node_corner(mesh, surface, node))
+    some(relief) => List.filled_by(count, corner => {
+      relief.corner(surface, relief.marks[relief.mark_numbers[slot(face, corner)]])
+    })
+  }
+}
+
+fn node_corner(mesh: Mesh, surface: [Int], node: Size) -> Corner {
+  Corner { point: mesh.points[node], height: surface[node] }
 }
 
 fn Relief.corner(self, surface: [Int], mark: Mark) -> Corner {

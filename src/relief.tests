@@ -3,9 +3,8 @@ import ./extremes
 import ./helpers { divided, solid_extremes }
 
 fn lowest_heights(picture: Str) -> List<Corner> {
-  blocks = divided(picture)
-  relief = Relief(Mesh(:squares, shapes.drawn(picture)), blocks)
-  relief.corners(extremes.from_base(blocks).lowest)
+  mesh = divided(picture)
+  corners(mesh, extremes.from_base(mesh).lowest)
 }
 
 test "without holes, a relief gives the heights that Thurston's method does" {

@@ -110,7 +110,7 @@ pub fn Mesh.is_sound_side(self, face: Int, side: Int) -> Bool {
   (from, to) = @ends(face, side)
   shift = @shift(face, side)
   if from >= @points.size or to >= @points.size { return false }
-  if not @is_divided {
+  if not @is_divided() {
     if from == to or shift != 0 { return false }
     if @points[from] != @grid.corner(@faces[face].cell, side) { return false }
   }
