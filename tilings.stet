@@ -268,12 +268,18 @@ pub fn Region.sample(self, seed: u64, max_sweeps: Size? = none) -> Sample {
   :uniform(covering)
 }
 
+// A small region's sweeps are quick, so by default it gets as many as would visit this many cells.
+const default_cell_visits = 1_000_000_000
+
+// A large region needs more sweeps for its runs to meet, so the default never falls below this.
+const min_default_sweeps = 1_000_000
+
 // Around holes, the runs may stay apart for longer than anyone can wait, even on a small floor.
 fn Region.sweep_limit(self, given: Size?) -> Size? {
   claim if given is not none or @is_solid() { result == given }
 
   if given is not none or not @mesh.is_divided() { return given }
-  max(1_000_000, 1_000_000_000 / @mesh.faces.size)
+  max(min_default_sweeps, default_cell_visits / @mesh.faces.size)
 }
 
 // Whether every covering of the region, started this many sweeps ago, is now the same one.

@@ -20,6 +20,10 @@ pub table Grid | side_count: Int {
 
 Grid is Json, Bytes
 
+// The most sides that a cell has on either grid. A table with an entry for each side has this many,
+// even for a triangle, so that it can be an array.
+internal const max_sides = 4
+
 pub data Cell is Json, Bytes { x: Coordinate, y: Coordinate }
 
 // A corner of some cells. A square spans x to x + 1, and a triangle spans x to x + 2, so among
@@ -142,14 +146,14 @@ internal fn Grid.left_side(self, cell: Cell) -> Int {
 }
 
 // In both tables, a triangle's fourth entry is never read.
-table corner_offsets(grid: Grid, is_dark: Bool) -> [(Int, Int); 4] {
+table corner_offsets(grid: Grid, is_dark: Bool) -> [(Int, Int); max_sides] {
   :squares   | true  => [(0, 0), (1, 0), (1, 1), (0, 1)]
   :squares   | false => [(1, 1), (1, 0), (0, 0), (0, 1)]
   :triangles | true  => [(1, 0), (2, 1), (0, 1), (0, 0)]
   :triangles | false => [(1, 1), (2, 0), (0, 0), (0, 0)]
 }
 
-table neighbor_offsets(grid: Grid, is_dark: Bool) -> [(Int, Int); 4] {
+table neighbor_offsets(grid: Grid, is_dark: Bool) -> [(Int, Int); max_sides] {
   :squares   | true  => [(0, -1), (1, 0), (0, 1), (-1, 0)]
   :squares   | false => [(1, 0), (0, -1), (-1, 0), (0, 1)]
   :triangles | true  => [(1, 0), (0, 1), (-1, 0), (0, 0)]

@@ -52,13 +52,26 @@ pub fn check_fit(mesh: Mesh, heights: [Int]) -> Bool {
   true
 }
 
+// Keep these in this order. A direction's position is its `way`, and gives its `sign`, so that a
+// flip needs no branch. Both functions' claims would fail if the cases were swapped.
 pub type Direction = down | up
 
 pub fn Direction.reversed(self) -> Direction {
   if self is :up { :down } else { :up }
 }
 
-fn Direction.sign(self) -> Int { 2 * Int(self) - 1 }
+inline fn Direction.sign(self) -> Int {
+  claim result == if self is :up { 1 } else { -1 }
+
+  2 * Int(self) - 1
+}
+
+// Returns which end of each link decides whether a node can flip in this direction.
+inline fn Direction.way(self) -> Int {
+  claim result == if self is :up { before } else { after }
+
+  Int(self)
+}
 
 // A flip turns the tiles that fill the cells around an inner node, and changes only that node's
 // height. It can go up if tiles cross all the sides that lead to the node, and down if they cross
@@ -69,7 +82,7 @@ pub inline fn can_flip(mesh: Mesh, heights: [Int], node: Int, direction: Directi
   claim result == may_flip(mesh, heights, node, direction)
 
   needed = heights[node] + direction.sign() * (mesh.grid.side_count - 1)
-  way = Int(direction)
+  way = direction.way()
   match mesh.links[node] {
     :two([a, b]) => (a.height(heights, way) == needed) & (b.height(heights, way) == needed)
     :three([a, b, c]) => (a.height(heights, way) == needed)

@@ -11,7 +11,7 @@
 part dividing, soundness
 
 import graph { UnionFind }
-import ./grid { Cell, Grid, Point }
+import ./grid { Cell, Grid, Point, max_sides }
 import ./relief { Relief }
 
 // Side n runs from corners[n] to the following corner, and has the face across[n] beyond it, unless
@@ -19,9 +19,9 @@ import ./relief { Relief }
 // A triangle doesn't use the last entries.
 pub data Face {
   cell: Cell,
-  corners: [Size; 4],
-  across: [Size?; 4],
-  shifts: [i8; 4] = [0; 4],
+  corners: [Size; max_sides],
+  across: [Size?; max_sides],
+  shifts: [i8; max_sides] = [0; max_sides],
   block: u32 = 0,
 }
 
@@ -49,6 +49,9 @@ pub inline fn Links.items(self) -> [Link] {
   }
 }
 
+// These index a link's nodes and offsets. `after` is the end that the link's node leads to, and
+// `before` is the one that leads to the node. link_nodes fills them in this order, and
+// Direction.way needs them to be the positions of `down` and `up`.
 pub const after = 0
 pub const before = 1
 
@@ -161,18 +164,19 @@ pub fn Mesh.pieces(self, is_open: fn(Int, Int) -> Bool) -> List<Size> {
 fn unnumbered_face(grid: Grid, cell: Cell, face_numbers: Map<Cell, Size>) -> Face {
   claim result.cell == cell and result.block == 0 and sees_neighbors(grid, result, face_numbers)
 
-  var across: [Size?; 4] = [none; 4]
+  var across: [Size?; max_sides] = [none; max_sides]
   for side in 0..grid.side_count {
     if grid.neighbor(cell, side) is some(other) and face_numbers.get(other) is some(number) {
       across[side] = number
     }
   }
 
-  Face { cell, corners: [0; 4], across }
+  Face { cell, corners: [0; max_sides], across }
 }
 
-// A slot is one corner of one face.
-pub fn slot(face: Int, corner: Int) -> Size { 4 * face + corner }
+// A slot is one corner of one face. A triangle leaves its last slot unused, so that both grids can
+// number them alike.
+pub fn slot(face: Int, corner: Int) -> Size { max_sides * face + corner }
 
 data Node { slot: Size, point: Point, is_on_border: Bool }
 

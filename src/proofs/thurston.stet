@@ -4,7 +4,7 @@
 // has no code, and src/peeling.stet explains the argument.
 
 import ../extremes { Extremes }
-import ../grid { Cell, Tile }
+import ../grid { Cell, Tile, max_sides }
 import ../heights
 import ../mesh { Mesh, one_side_leads_to }
 import ../peeling { Peeling }
@@ -20,7 +20,7 @@ pub spec fn is_laid_across(mesh: Mesh, tiles: [Tile], face: Int, side: Int) -> B
 
 // How much higher the node at the end of a side is than the one at its start.
 pub spec fn rise(mesh: Mesh, tiles: [Tile], face: Int, side: Int) -> Int {
-  if not 0 <= face < mesh.faces.size or not 0 <= side < 4 { return 0 }
+  if not 0 <= face < mesh.faces.size or not 0 <= side < max_sides { return 0 }
   drop = if is_laid_across(mesh, tiles, face, side) { mesh.grid.side_count } else { 0 }
   1 - drop - mesh.shift(face, side)
 }
