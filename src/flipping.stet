@@ -103,13 +103,6 @@ pub proof fn node_is_found(mesh: Mesh, node: Int) {
   claim node_at(mesh, mesh.points[node]) == node
 }
 
-// A cell's tile depends only on the heights at its corners.
-pub proof fn other_tiles_stay(mesh: Mesh, surface: [Int], flip: Flip, face: Int) {
-  require heights.fit(mesh, surface), is_possible(mesh, surface, flip), 0 <= face < mesh.faces.size
-  require not mesh.is_divided(), not mesh.grid.has_corner(mesh.faces[face].cell, flip.at)
-  claim heights.mate(mesh, flipped(mesh, surface, flip), face) == heights.mate(mesh, surface, face)
-}
-
 proof fn lifts_its_links(mesh: Mesh, surface: [Int], flip: Flip, node: Int, tile: Tile) {
   require heights.fit(mesh, surface), node_at(mesh, flip.at) == node
   require heights.may_flip(mesh, surface, node, flip.direction)

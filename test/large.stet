@@ -1,7 +1,7 @@
 // Runs the package on large regions, and checks the answers against known formulas.
 import random
 import shapes
-import tilings { Cell, Flip, Grid, Region, Tile }
+import tilings { Cell, Flip, Region, Tile }
 import ./helpers { uniform_sample, verify }
 
 fn cover_a_million_squares() {

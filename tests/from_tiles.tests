@@ -1,7 +1,6 @@
 import shapes
 import tilings { BadTiles, Cell, Grid, Region, Tile }
 import ./helpers/floors
-import ./helpers/model
 import ./helpers/moves { explore }
 
 test "a covering is rebuilt from its tiles, in any order" (grid: Grid, seed: u64) {

@@ -1,6 +1,6 @@
 // Tiles that are laid by hand, on floors whose answers are known.
 import shapes
-import tilings { BadTiles, Cell, Covering, Flip, ImpossibleTile, Region, Tile }
+import tilings { BadTiles, Cell, Covering, ImpossibleTile, Region, Tile }
 import ./helpers/floors { less, square }
 import ./helpers/moves { down, up }
 

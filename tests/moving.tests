@@ -1,5 +1,4 @@
 // A region behaves the same wherever it is, out to the very ends of the coordinates.
-import random
 import shapes
 import tilings { BadTiles, Cell, Corner, Flip, Grid, ImpossibleFlip, Point, Region, Tile }
 import ../test/helpers { uniform_sample }

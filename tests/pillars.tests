@@ -1,6 +1,6 @@
 // Floors with holes whose answers are known.
 import shapes
-import tilings { Cell, Covering, Flip, Grid, ImpossibleFlip, Point, Region, Tile }
+import tilings { Cell, Covering, Grid, ImpossibleFlip, Point, Region, Tile }
 import ./helpers/floors { frame, less, square }
 import ./helpers/model
 import ./helpers/moves { explore, up }

@@ -1,5 +1,5 @@
 import shapes
-import tilings { Covering, DifferentRegions, Grid, Region, Tile }
+import tilings { DifferentRegions, Grid, Region }
 import ./helpers/floors
 import ./helpers/model
 import ./helpers/moves { distances_from, explore }

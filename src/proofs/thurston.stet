@@ -4,7 +4,7 @@
 // has no code, and src/peeling.stet explains the argument.
 
 import ../extremes { Extremes }
-import ../grid { Cell, Tile, max_sides }
+import ../grid { Tile, max_sides }
 import ../heights
 import ../mesh { Mesh, one_side_leads_to }
 import ../peeling { Peeling }
