@@ -34,6 +34,8 @@ pub fn force(mesh: Mesh, start: [Int], target: Size, direction: Direction) -> Ro
   while current[target] == start[target] {
     invariant is_forced(mesh, start, target, direction, flips, current)
     invariant every node in waiting { is_prerequisite(mesh, start, target, direction, node) }
+
+    // The target's flip is the last one, so nothing has happened to stop it from being undone.
     invariant current[target] == start[target]
       or heights.may_flip(mesh, current, target, direction.reversed())
 
@@ -52,8 +54,6 @@ pub fn force(mesh: Mesh, start: [Int], target: Size, direction: Direction) -> Ro
     // has its links searched once.
     waiting.push(node)
     for link in mesh.links[node].items() {
-      invariant every each in waiting { is_prerequisite(mesh, start, target, direction, each) }
-
       other = awaited(start, node, link, direction) else continue
       proof awaited_is_prerequisite(mesh, start, target, direction, node, link)
       waiting.push(other)

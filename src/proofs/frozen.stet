@@ -39,13 +39,7 @@ proof fn frozen_unless_an_end_moves(mesh: Mesh, bounds: Extremes, face: Int) {
   heights.one_side_is_crossed(mesh, bounds.lowest, face)
   prove heights.fit_side(mesh, bounds.lowest, face, side)
   prove heights.fit_side(mesh, bounds.highest, face, side)
-  if bounds.lowest[from] == bounds.highest[from] and bounds.lowest[to] == bounds.highest[to] {
-    prove every surface: List<Int> {
-      if bounds.admit(mesh, surface) {
-        heights.mate(mesh, surface, face) == heights.mate(mesh, bounds.lowest, face)
-      }
-    }
-  } else {
+  if bounds.lowest[from] != bounds.highest[from] or bounds.lowest[to] != bounds.highest[to] {
     prove every ranks: List<Int> {
       if ranking.is_valid(mesh, bounds.lowest, ranks) { not keeps_its_mate(mesh, bounds, face) }
     } by {
