@@ -1,82 +1,89 @@
 # tilings
 
-A Stet package that covers a region of squares with dominoes, or a region of triangles with lozenges. The region may have holes, such as a room's pillars. The package finds the lowest and highest coverings, their height maps and the tiles that all coverings share. It also shuffles a covering by flips, finds a shortest flip sequence between two, lays a tile where you want one, and draws exactly uniform samples.
+This Stet package finds ways to cover a floor with tiles of two cells each: dominoes on a grid of squares, or lozenges on a grid of triangles. It's for programs that need varied ways to cover one shape, such as those of parquet designers, puzzle makers and probability teachers. The floor may have any shape, and may have holes, such as a room's pillars.
 
-Add it to your project with `stet add PATH/TO/THIS/FOLDER floors/tilings`.
+You describe the floor as a *region* of cells. The package gives you a random *covering*, in which each cell is under exactly one tile, or tells you why there is none. You can then change the covering by small moves, lay a tile where you want one, find the tiles that all coverings share, and save your design.
+
+## Getting a random covering
+Add the package to your project with `stet add PATH/TO/THIS/FOLDER floors/tilings`. This program draws a floor with one pillar, gets a random covering and reads its tiles:
 
 ```stet
-import random
 import floors/tilings { Region }
 import floors/tilings/shapes
 
 fn main() {
-  // This fails if the region can't be covered.
+  // Each # is a cell. This fails if the floor can't be covered.
   region = Region(:squares, shapes.drawn("""
-    ########
-    ####..##
-    ####....
+    ######
+    #..###
+    ######
     """))
 
-  for tile in region.frozen_tiles() {
-    Console.print("every covering joins {tile.dark} and {tile.light}")
-  }
-
-  // Around holes, a sample may run out of sweeps. It's still a proper covering, but it's biased.
-  seed = Random.bytes(8).load_le64(0)
+  // The same seed always gives the same covering. For a new one, use Random.bytes(8).load_le64(0).
+  seed: u64 = 1
   floor = match region.sample(seed) {
     :uniform(covering) => covering
     :unmet(covering) => {
-      Console.print("not uniform: try seed {seed} again, with a higher max_sweeps")
+      Console.print("This one is biased. Try seed {seed} again, with a higher max_sweeps.")
       covering
     }
   }
 
-  var other = copy floor, rng = random.new(7)
-  other.shuffle(edit rng, sweeps: 20)
-  for flip in other.flips_to(floor) {
-    other.flip(flip)
-    Console.print("flip {flip.direction.name} at {flip.at}")
-  }
-
-  Console.print("back where it started: {other == floor}")
+  for tile in floor.tiles() { Console.print("a tile on {tile.dark} and {tile.light}") }
 }
 ```
 
-The demo draws a random `diamond`, `square`, `hexagon` or `house`, given a size and a seed:
+It prints:
+
+```text
+a tile on (0, 0) and (0, 1)
+a tile on (2, 0) and (1, 0)
+a tile on (4, 0) and (5, 0)
+a tile on (3, 1) and (3, 0)
+a tile on (5, 1) and (5, 2)
+a tile on (0, 2) and (1, 2)
+a tile on (2, 2) and (3, 2)
+a tile on (4, 2) and (4, 1)
+```
+
+A cell is a column x and a row y, with y growing downward. Cells are colored like a chessboard, so each tile has one dark cell and one light one.
+
+A *uniform* sample is one for which every covering was equally likely. The package gets it by making random *flips*. A flip turns the two dominoes or three lozenges around a point, or a *ring* of tiles around a hole. A *sweep* tries one random flip at each inner point and each ring. The package runs the same sweeps from the region's two extreme coverings, the *lowest* and the *highest*, and uses more and more of them until both runs end at the same covering. This is called coupling from the past.
+
+A sample is *unmet* if it reached its limit on sweeps before the two runs met. It still holds a proper covering, but one that's biased toward the lowest. After an unmet sample, try the **same** seed with a higher limit, as in `region.sample(seed, max_sweeps: 5_000_000)`. Keeping only the seeds that were quick would favor some coverings. Some floors with holes [stall](#floors-that-stall), and stay unmet for longer than you can wait.
+
+A `max_sweeps` that you give is used as it is, however high or low. If you give none, a region without holes has no limit, so its sample is always uniform, but [may be slow](#how-long-it-takes). A region with holes then gets a million sweeps, or a billion divided by its number of cells, rounded down, if that's more. That's 1,302,083 for 768 cells, and the answer is just what you'd get by giving that limit. It limits sweeps and not time: running out takes 10 to 20 seconds on a thousand cells, and longer in proportion on more.
+
+A sample is only as uniform as the numbers behind it, which come from a 64-bit seed and the generator in `random`. Where coverings outnumber the 2^64 seeds, as they do on an Aztec diamond of order 11, some never come up.
+
+To see a covering, run the demo in this folder. It draws a random `diamond`, `square`, `hexagon` or `house`, given a size and a seed:
 
     stet build demo/main.stet -o tmp/demo
     tmp/demo hexagon 30 1 > tmp/floor.svg
 
-## Cells and heights
-On both grids, a `Cell` is a column x and a row y, with y growing downward. Both lie strictly between -2^62 and 2^62. It's dark if x + y is even. A dark triangle points up, and a light one down. `shapes` lists the cells of a `rectangle`, an `aztec_diamond`, a `hexagon`, or a picture that you've `drawn`. A region may be in several pieces, may be pinched at corners, and may have holes of any number and shape, with other pieces inside them.
+## Describing a floor
+`Region(grid, cells)` takes `:squares` or `:triangles`, and a list of cells. The module `shapes` lists the cells of a `rectangle`, an `aztec_diamond`, a `hexagon`, or a picture that you've `drawn`. A region may be in several pieces, may be pinched at corners, and may have holes of any number and shape, with other pieces inside them. If it can't be covered, the call fails with `no_covering` and a *bottleneck*, which is a list of cells that outnumber all their neighbors.
+
+On both grids, a cell is dark if x + y is even. A dark triangle points up, and a light one down. Coordinates lie strictly between -2^62 and 2^62.
 
 In a picture, a full stop is a gap, and so is every character that Unicode counts as white space, such as a space, a tab or a no-break space. Any other is a cell, including a middle dot (`·`). Each character is one column wide, so **tabs aren't expanded.** A row ends at LF or CR LF.
 
-Each corner has a height. Going clockwise around a dark cell, it rises by 1 along each side, except the one that the cell's tile lies across. Most flips turn the two dominoes or three lozenges around a point, and change only that point's height. The others are rings, which go around holes.
-
-| Call | What it returns or does |
+## Using a covering
+| Call | What it does |
 |-|-|
-| `Region(grid, cells)` | Fails with `no_covering` and a bottleneck: some cells that outnumber all their neighbors |
-| `region.lowest()`, `highest()` | The two extreme coverings |
-| `region.frozen_tiles()`, `frozen_areas()` | The tiles that all coverings share, as one list or in patches |
-| `region.sample(seed, max_sweeps)` | `:uniform(covering)`, or `:unmet(covering)` if the limit on sweeps came first |
-| `region.covering(tiles)` | A covering of your own design |
-| `covering.tiles()`, `tile_at(cell)` | Its tiles |
-| `covering.height_map()`, `corners_of(cell)` | Its heights |
-| `covering.flips()`, `flip(flip)` | Lists the possible flips, and makes one |
-| `covering.lifted_by(flip)` | The tiles that a possible flip would lift |
-| `covering.shuffle(edit rng, sweeps)` | Tries a random flip at each inner point and each ring, that many times. On [some floors](#floors-that-stall) that doesn't mix it well |
-| `covering.flips_to(goal)`, `distance_to(goal)` | A shortest flip sequence, and its length. Both coverings need the same grid and cells, even if those came from separate calls |
+| `covering.tiles()`, `tile_at(cell)` | Returns all of its tiles, or the one on a cell |
+| `grid.outline(tile)`, `corners(cell)` | Returns points for drawing. `outline` panics if the tile's cells aren't neighbors |
+| `region.covering(tiles)` | Makes a covering of your own design |
+| `region.lowest()`, `highest()` | Returns one of the two extreme coverings |
+| `region.frozen_tiles()`, `frozen_areas()` | Returns the *frozen* tiles, which all coverings share, as one list or in patches |
+| `covering.flips()`, `flip(flip)` | Lists the possible flips, or makes one |
+| `covering.lifted_by(flip)` | Returns the tiles that a possible flip would lift |
+| `covering.shuffle(edit rng, sweeps)` | Makes that many sweeps, with an `rng` such as `random.new(7)`. On [some floors](#floors-that-stall) that doesn't mix it well |
+| `covering.flips_to(goal)`, `distance_to(goal)` | Returns a shortest flip sequence, or its length. Both coverings need the same grid and cells, even if those came from separate calls |
 | `covering.lay(tile)` | Lays that tile by as few flips as possible, and returns them |
-| `grid.outline(tile)`, `corners(cell)` | Points for drawing. `outline` panics if the tile's cells aren't neighbors |
+| `covering.height_map()`, `corners_of(cell)` | Returns all of its [heights](#heights-rings-and-seams), or those around a cell |
 
-**A sample's limit.** A `max_sweeps` that you give is used as it is, however high or low. If you give none, a region without holes has no limit, so its sample is always uniform. A region with holes then gets a million sweeps, or a billion divided by its number of cells, rounded down, if that's more. That's 1,302,083 for 768 cells, and the answer is just what you'd get by giving that limit. It limits sweeps and not time: running out takes 10 to 20 seconds on a thousand cells, and longer in proportion on more.
-
-After an unmet sample, try the **same** seed with a higher limit. Keeping only the seeds that were quick favors some coverings. A sample is as uniform as the numbers behind it, which come from a 64-bit seed and the generator in `random`. Where coverings outnumber the 2^64 seeds, as they do on an Aztec diamond of order 11, some never come up.
-
-A region of a million cells without holes is covered in about a second. The time for an exact sample depends on the shape. On an Aztec diamond it grows with about the square of the area: order 50 (5,100 cells) took 1 to 2 seconds, and order 100 (20,200 cells) took 15. On a long, thin hexagon it grows with the cube: `hexagon(1, 1, 5000)` (20,002 cells) took 4 to 9 minutes. Pass `max_sweeps` if you can't wait.
-
-## Laying a tile by hand
+### Laying a tile by hand
 `covering.lay(Tile(a, b))` puts a tile on two neighboring cells, in either order, whatever lies on them now. The other tiles make way by as few flips as possible, and a ring counts as one. Of two results that are equally near, you get the higher. The flips are returned in an order in which they can be played, and the same request always gives the same list. It's empty if the tile was there already. The tile isn't pinned, so later flips, shuffles and tiles may lift it.
 
 ```stet
@@ -97,9 +104,7 @@ fn main() {
 
 A call that fails changes nothing. It fails with `not_neighbors` or `outside` as `covering(tiles)` does. **It fails with `ImpossibleTile` if no covering has that tile,** because the other cells couldn't be covered around it. The middle two cells of a 4 by 1 strip are such a tile, and so is any that would lift a frozen one.
 
-A thousand random tiles on a shuffled 300 by 300 floor take about 0.05 seconds in all. On a million cells, one takes 1 to 3 ms on average, and the slowest that was seen took 16.
-
-## Saving a design
+### Saving a design
 A `Grid`, `Cell`, `Point`, `Tile`, `Flip` or `Corner` can be written as JSON or as Stet's bytes, alone or in a record of your own. To save a covering, save its grid, cells and tiles, and rebuild it from those.
 
 ```stet
@@ -120,38 +125,12 @@ fn main() {
 }
 ```
 
-In JSON, a grid is `"squares"` or `"triangles"`, a tile is `{"dark":{"x":0,"y":0},"light":{"x":1,"y":0}}`, a flip is `{"at":{"x":1,"y":1},"direction":"up"}`, and a corner is `{"point":{"x":1,"y":0},"height":1}`. Reading a cell fails unless its coordinates lie strictly between -2^62 and 2^62.
-
-## Holes
-**Rings.** A loop is a closed chain of neighboring cells in which every second link is a tile. It's tight if no covering has a tile that leaves one of its cells on its inner side. A flip turns a tight loop, by laying tiles on its other links. A ring is a tight loop around a hole, and it's listed, made, reversed and counted like any other flip. A flip is named by the first grid point, in reading order, inside the line through its cells' centers. Flipping up raises its own piece's heights inside that line, by 4 on squares and 3 on triangles.
-
-**Seams.** If a hole takes away more cells of one color than of the other, heights don't come back to where they began around it. Such a hole has a seam, where the cells above and below disagree about the side that they share. It starts at the hole's last corner in reading order, and runs straight to the right until it touches the outside or another hole. Each dark cell that the hole takes puts the cells below the seam 4 lower than those above on squares, or 3 on triangles, and each light one puts them that much higher. A hole where a seam ends adds that jump to its own, and has a seam unless the total is 0. Seams and their jumps are the same in every covering, and tiles may lie across them. `height_map()` lists a point on a seam once for each part that meets there, and `corners_of(cell)` gives the cell's own heights.
-
-**Time.** A 300 by 300 floor with a hundred pillars is covered or refused in about 0.3 seconds. A million cells with holes took from 1 to 35 seconds. A 40 by 30 floor with four pillars of 2 by 2 is sampled in about 0.01 seconds.
+In JSON, a grid is `"squares"` or `"triangles"`, a tile is `{"dark":{"x":0,"y":0},"light":{"x":1,"y":0}}`, a flip is `{"at":{"x":1,"y":1},"direction":"up"}`, and a corner is `{"point":{"x":1,"y":0},"height":1}`. Reading a cell fails if its coordinates are out of range.
 
 ## Floors that stall
-**A large hole, many small holes or a long thin wall can stall samples and shuffles,** on squares or on triangles. A ring can only turn when all of its tiles are in line, which is rare around a large or long hole. Small holes can be as bad when there are many. A stalled sample is unmet. A stalled shuffle gives no sign: its tiles move, but it stays on the side where it started.
+**A large hole, many small holes or a long thin wall can stall samples and shuffles,** on squares or on triangles. A ring can only turn when all of its tiles are in line, which is rare around a large or long hole. Small holes can be as bad when there are many. A stalled sample is unmet. A stalled shuffle gives no sign: its tiles move, but it stays on the side where it started. There are [measurements](#measurements-of-floors-that-stall) below.
 
-The table shows how many flips from the lowest covering five shuffles of 100,000 sweeps ended. Well-mixed ones would be alike, wherever they started. On each of these floors, samples with seeds 1 to 3 and no limit given were all unmet, after 11 to 66 seconds.
-
-| Floor | Shuffles of the lowest | Shuffles of the highest | The highest itself |
-|-|-|-|-|
-| 32 by 32, in panels of 4 by 4 that each lack their middle 2 by 2 | 506 to 563 | 923 to 978 | 1,480 |
-| 60 by 60, in panels of 3 by 3 that each lack their middle cell | 7,116 to 7,171 | 9,166 to 9,348 | 16,380 |
-| 40 by 30, less a wall from (5, 15) to (34, 15) | 2,231 to 2,460 | 2,700 to 3,013 | 5,315 |
-| On triangles, a hexagon with sides of 24, less a middle one with sides of 8 | 3,610 to 4,361 | 6,153 to 6,358 | 9,856 |
-
-These are the times for a sample of a 60 by 60 floor with just one square hole, in its middle, over five seeds:
-
-| Hole | Seconds |
-|-|-|
-| None, or 2 by 2 | 0.2 to 0.3 |
-| 6 by 6, or 8 by 8 | 0.3 to 0.6 |
-| 10 by 10 | 1 to 39 |
-| 12 by 12 | 5 to 20 |
-| 14 by 14, 20 by 20 or 30 by 30 | All five were unmet, after 28 to 38 |
-
-**To find out whether your floor stalls,** measure it, since you can't tell by looking. With one more row of cells all around, the 32 by 32 floor above is sampled in 0.01 seconds. Take ten samples, whose limit is the number of sweeps that you mean to shuffle by, and count the unmet ones:
+**To find out whether your floor stalls,** measure it, since you can't tell by looking. Take ten samples, whose limit is the number of sweeps that you mean to shuffle by, and count the unmet ones:
 
 ```stet
 fn unmet_of_ten(region: Region, sweeps: Size) -> Int {
@@ -159,7 +138,7 @@ fn unmet_of_ten(region: Region, sweeps: Size) -> Int {
 }
 ```
 
-If none is unmet, a shuffle that long has usually forgotten where it started. If some are, try ten times the sweeps, since a large floor needs more even without holes. On a plain 120 by 120 floor, all ten were unmet at 10,000 sweeps and none at 100,000. If they stay unmet for as long as you can wait, treat the floor as stalled. On each of the four floors above, all ten were unmet at both 10,000 and 100,000.
+If none is unmet, a shuffle that long has usually forgotten where it started. If some are, try ten times the sweeps, since a large floor needs more even without holes. On a plain 120 by 120 floor, all ten were unmet at 10,000 sweeps and none at 100,000. If they stay unmet for as long as you can wait, treat the floor as stalled.
 
 **To get varied designs of a floor that stalls,** start each shuffle from a random point on the way from the lowest to the highest:
 
@@ -173,15 +152,15 @@ fn varied_design(region: Region, edit rng: random.Rng) -> Covering {
 }
 ```
 
-On each of the four floors, twenty such designs were all different, and fell on both sides: 5, 11, 8 and 14 of them were nearer the lowest than the highest. **They're varied, but not uniform.** Nor is an unmet sample, which is a proper covering but is biased toward the lowest. For a uniform one, keep its seed and raise the limit. The first floor's pattern at 28 by 28 is unmet with seed 1, and uniform with that seed and a limit of 5,000,000.
+**These designs are varied, but not uniform.** For a uniform one, keep an unmet sample's seed and raise the limit.
 
 If one large hole is the trouble, you can also open it. Take any covering's tiles along a path from the hole to the outside, remove their cells, sample what's left and put those tiles back. That sample is uniform only among the coverings that have those tiles.
 
 ## What's proved
 These hold for every call that returns, with holes or without. "Every covering" means every way of laying tiles on the region: it's proved that each has exactly one `Covering`, which is Thurston's theorem. The rules share three gaps:
 - None says that a call will end or won't panic, or that a sample's runs will ever meet.
-- They're about the heights that a covering stores. Without holes, that's one for each corner. With holes, it's one for each inner point or ring that can move, measured from any ring that carries it along. That `height_map` and `corners_of` report the right heights from those is only tested.
-- In them, a flip is a move of one stored height, up or down, that leaves a covering. Around holes, it's only tested that those moves are the tight loops described above.
+- They're about the [heights](#heights-rings-and-seams) that a covering stores. Without holes, that's one for each corner. With holes, it's one for each inner point or ring that can move, measured from any ring that carries it along. That `height_map` and `corners_of` report the right heights from those is only tested.
+- In them, a flip is a move of one stored height, up or down, that leaves a covering. Around holes, it's only tested that those moves are the tight loops [described below](#heights-rings-and-seams).
 
 The rules are:
 - A region is refused only if it has no covering. That rests on a check of its bottleneck, which is made on every call.
@@ -212,13 +191,49 @@ The proofs above rely on all of these checks. A mistake in the work that they ch
 ## What's only tested
 The tests compare the package with a search that lists all the coverings of small regions, with holes and without, on every side of the origin. They also run it on winding regions, on a few very large ones, and at the ends of the coordinates.
 - Nothing panics on valid input, including the checks above. So it's only tested that every region that can be covered is accepted, and that flips reach every covering.
-- Around holes, the flips are exactly the tight loops, have the names given above, and raise just their own piece's heights inside them. Seams run and jump as described.
+- Around holes, the flips are exactly the tight loops, have the names given below, and raise just their own piece's heights inside them. Seams run and jump as described.
 - `lay` always ends. It gives the same flips whichever cell comes first, and names the same fault as `covering(tiles)`. Around holes, its choice between two equally near results is also the higher in `height_map()`.
-- Regions without holes get the same coverings, heights, samples, shuffles, flip sequences and bottlenecks as before the package took holes. That's tested on a diamond, a hexagon and some hundreds of small regions.
+- A design can be made again from its seed. Coverings, heights, samples, shuffles, flip sequences and bottlenecks are compared with recorded ones, on a diamond, a hexagon and some hundreds of small regions without holes. So are a few samples and a shuffle around holes.
 - A sample gets a limit that you didn't give exactly when its region has a hole.
-- The advice for floors that stall works on the four that are measured above. slow/mixing.stet tries it.
+- The advice for floors that stall works on the four that are measured below. slow/mixing.stet tries it.
 - Two coverings count as being of the same region exactly when their grids and cells are the same.
 - Samples come out equally often on small regions, including all 1,444 coverings around one pillar. On larger ones, 150 separate rooms are independent of each other, and a diamond and a hexagon with over 160 inner points each have the means and variances that are known exactly.
-- A record of your own that holds the package's values reads back equal, JSON has the names given above, and a cell that's out of range is refused without a panic.
+- A record of your own that holds the package's values reads back equal, JSON has the names given above, and the bytes match recorded ones. A cell that's out of range, an unknown name and a missing field are each refused without a panic.
 - White space in a picture is never a cell. That's tested on every Unicode character.
 - The order of each list, `Flip.reversed`, the shapes and the outlines are right. So are a cell's color, corners and neighbors, which the claims take from the same functions as the code.
+
+## Heights, rings and seams
+A covering gives each corner a height, which is what makes one covering lower or higher than another. Going clockwise around a dark cell, the height rises by 1 along each side, except the one that the cell's tile lies across. A flip around a point changes only that point's height.
+
+**Rings.** A loop is a closed chain of neighboring cells in which every second link is a tile. It's tight if no covering has a tile that leaves one of its cells on its inner side. A flip turns a tight loop, by laying tiles on its other links. A ring is a tight loop around a hole, and it's listed, made, reversed and counted like any other flip. A flip is named by the first grid point, in reading order, inside the line through its cells' centers. Flipping up raises its own piece's heights inside that line, by 4 on squares and 3 on triangles.
+
+**Seams.** If a hole takes away more cells of one color than of the other, heights don't come back to where they began around it. Such a hole has a seam, where the cells above and below disagree about the side that they share. It starts at the hole's last corner in reading order, and runs straight to the right until it touches the outside or another hole. Each dark cell that the hole takes puts the cells below the seam 4 lower than those above on squares, or 3 on triangles, and each light one puts them that much higher. A hole where a seam ends adds that jump to its own, and has a seam unless the total is 0. Seams and their jumps are the same in every covering, and tiles may lie across them. `height_map()` lists a point on a seam once for each part that meets there, and `corners_of(cell)` gives the cell's own heights.
+
+## How long it takes
+A region of a million cells without holes is covered in about a second, and one with holes took from 1 to 35 seconds. A 300 by 300 floor with a hundred pillars is covered or refused in about 0.3 seconds.
+
+The time for a sample depends on the shape, so pass `max_sweeps` if you can't wait. On an Aztec diamond it grows with about the square of the area: order 50 (5,100 cells) took 1 to 2 seconds, and order 100 (20,200 cells) took 15. On a long, thin hexagon it grows with the cube: `hexagon(1, 1, 5000)` (20,002 cells) took 4 to 9 minutes. A 40 by 30 floor with four pillars of 2 by 2 is sampled in about 0.01 seconds.
+
+Laying a thousand random tiles on a shuffled 300 by 300 floor takes about 0.05 seconds in all. On a million cells, one takes 1 to 3 ms on average, and the slowest that was seen took 16.
+
+### Measurements of floors that stall
+The table shows how many flips from the lowest covering five shuffles of 100,000 sweeps ended. Well-mixed ones would be alike, wherever they started. On each of these floors, samples with seeds 1 to 3 and no limit given were all unmet, after 11 to 66 seconds. `unmet_of_ten` returned ten at both 10,000 and 100,000 sweeps.
+
+| Floor | Shuffles of the lowest | Shuffles of the highest | The highest itself |
+|-|-|-|-|
+| 32 by 32, in panels of 4 by 4 that each lack their middle 2 by 2 | 506 to 563 | 923 to 978 | 1,480 |
+| 60 by 60, in panels of 3 by 3 that each lack their middle cell | 7,116 to 7,171 | 9,166 to 9,348 | 16,380 |
+| 40 by 30, less a wall from (5, 15) to (34, 15) | 2,231 to 2,460 | 2,700 to 3,013 | 5,315 |
+| On triangles, a hexagon with sides of 24, less a middle one with sides of 8 | 3,610 to 4,361 | 6,153 to 6,358 | 9,856 |
+
+On each of the four, twenty designs from `varied_design` were all different, and fell on both sides: 5, 11, 8 and 14 of them were nearer the lowest than the highest. With one more row of cells all around, the first floor is sampled in 0.01 seconds. Its pattern at 28 by 28 is unmet with seed 1, and uniform with that seed and a limit of 5,000,000.
+
+These are the times for a sample of a 60 by 60 floor with just one square hole, in its middle, over five seeds:
+
+| Hole | Seconds |
+|-|-|
+| None, or 2 by 2 | 0.2 to 0.3 |
+| 6 by 6, or 8 by 8 | 0.3 to 0.6 |
+| 10 by 10 | 1 to 39 |
+| 12 by 12 | 5 to 20 |
+| 14 by 14, 20 by 20 or 30 by 30 | All five were unmet, after 28 to 38 |

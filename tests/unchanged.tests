@@ -90,3 +90,17 @@ test "a hexagon that lacks its middle gets the sample that it always has" {
     down(8, 5),
   ]
 }
+
+test "the first example in README.md gets the tiles that it shows" {
+  floor = uniform_sample(Region(:squares, shapes.drawn("######\n#..###\n######")), 1)
+  expect floor.tiles().map(tile => "a tile on {tile.dark} and {tile.light}").join("\n") == """
+    a tile on (0, 0) and (0, 1)
+    a tile on (2, 0) and (1, 0)
+    a tile on (4, 0) and (5, 0)
+    a tile on (3, 1) and (3, 0)
+    a tile on (5, 1) and (5, 2)
+    a tile on (0, 2) and (1, 2)
+    a tile on (2, 2) and (3, 2)
+    a tile on (4, 2) and (4, 1)
+    """
+}
