@@ -23,8 +23,10 @@ fn main() {
   seed: u64 = 1
   floor = match region.sample(seed) {
     :uniform(covering) => covering
+
+    // Around holes, the package may give up on a fair draw. What it returns is still a covering.
     :unmet(covering) => {
-      Console.print("This one is biased. Try seed {seed} again, with a higher max_sweeps.")
+      Console.print("This one is biased. Try seed {seed} again, with a higher limit.")
       covering
     }
   }
@@ -128,7 +130,7 @@ fn main() {
 In JSON, a grid is `"squares"` or `"triangles"`, a tile is `{"dark":{"x":0,"y":0},"light":{"x":1,"y":0}}`, a flip is `{"at":{"x":1,"y":1},"direction":"up"}`, and a corner is `{"point":{"x":1,"y":0},"height":1}`. Reading a cell fails if its coordinates are out of range.
 
 ## Floors that stall
-**A large hole, many small holes or a long thin wall can stall samples and shuffles,** on squares or on triangles. A ring can only turn when all of its tiles are in line, which is rare around a large or long hole. Small holes can be as bad when there are many. A stalled sample is unmet. A stalled shuffle gives no sign: its tiles move, but it stays on the side where it started. There are [measurements](#measurements-of-floors-that-stall) below.
+**A large hole, many small holes or a long thin wall can stall samples and shuffles,** on squares or on triangles. A ring can only turn when all of its tiles are in line, which is rare around a large or long hole. Small holes can be as bad when there are many. A stalled sample is unmet. A stalled shuffle gives no sign: its tiles move, but it stays on the side where it started. For example, a 60 by 60 floor stalls around one hole of 14 by 14, and a 32 by 32 floor stalls around 64 holes of 2 by 2. [slow/README.md](slow/README.md) has the measurements.
 
 **To find out whether your floor stalls,** measure it, since you can't tell by looking. Take ten samples, whose limit is the number of sweeps that you mean to shuffle by, and count the unmet ones:
 
@@ -195,7 +197,7 @@ The tests compare the package with a search that lists all the coverings of smal
 - `lay` always ends. It gives the same flips whichever cell comes first, and names the same fault as `covering(tiles)`. Around holes, its choice between two equally near results is also the higher in `height_map()`.
 - A design can be made again from its seed. Coverings, heights, samples, shuffles, flip sequences and bottlenecks are compared with recorded ones, on a diamond, a hexagon and some hundreds of small regions without holes. So are a few samples and a shuffle around holes.
 - A sample gets a limit that you didn't give exactly when its region has a hole.
-- The advice for floors that stall works on the four that are measured below. slow/mixing.stet tries it.
+- The advice for floors that stall works on the four that slow/README.md measures. slow/mixing.stet tries it.
 - Two coverings count as being of the same region exactly when their grids and cells are the same.
 - Samples come out equally often on small regions, including all 1,444 coverings around one pillar. On larger ones, 150 separate rooms are independent of each other, and a diamond and a hexagon with over 160 inner points each have the means and variances that are known exactly.
 - A record of your own that holds the package's values reads back equal, JSON has the names given above, and the bytes match recorded ones. A cell that's out of range, an unknown name and a missing field are each refused without a panic.
@@ -215,25 +217,3 @@ A region of a million cells without holes is covered in about a second, and one 
 The time for a sample depends on the shape, so pass `max_sweeps` if you can't wait. On an Aztec diamond it grows with about the square of the area: order 50 (5,100 cells) took 1 to 2 seconds, and order 100 (20,200 cells) took 15. On a long, thin hexagon it grows with the cube: `hexagon(1, 1, 5000)` (20,002 cells) took 4 to 9 minutes. A 40 by 30 floor with four pillars of 2 by 2 is sampled in about 0.01 seconds.
 
 Laying a thousand random tiles on a shuffled 300 by 300 floor takes about 0.05 seconds in all. On a million cells, one takes 1 to 3 ms on average, and the slowest that was seen took 16.
-
-### Measurements of floors that stall
-The table shows how many flips from the lowest covering five shuffles of 100,000 sweeps ended. Well-mixed ones would be alike, wherever they started. On each of these floors, samples with seeds 1 to 3 and no limit given were all unmet, after 11 to 66 seconds. `unmet_of_ten` returned ten at both 10,000 and 100,000 sweeps.
-
-| Floor | Shuffles of the lowest | Shuffles of the highest | The highest itself |
-|-|-|-|-|
-| 32 by 32, in panels of 4 by 4 that each lack their middle 2 by 2 | 506 to 563 | 923 to 978 | 1,480 |
-| 60 by 60, in panels of 3 by 3 that each lack their middle cell | 7,116 to 7,171 | 9,166 to 9,348 | 16,380 |
-| 40 by 30, less a wall from (5, 15) to (34, 15) | 2,231 to 2,460 | 2,700 to 3,013 | 5,315 |
-| On triangles, a hexagon with sides of 24, less a middle one with sides of 8 | 3,610 to 4,361 | 6,153 to 6,358 | 9,856 |
-
-On each of the four, twenty designs from `varied_design` were all different, and fell on both sides: 5, 11, 8 and 14 of them were nearer the lowest than the highest. With one more row of cells all around, the first floor is sampled in 0.01 seconds. Its pattern at 28 by 28 is unmet with seed 1, and uniform with that seed and a limit of 5,000,000.
-
-These are the times for a sample of a 60 by 60 floor with just one square hole, in its middle, over five seeds:
-
-| Hole | Seconds |
-|-|-|
-| None, or 2 by 2 | 0.2 to 0.3 |
-| 6 by 6, or 8 by 8 | 0.3 to 0.6 |
-| 10 by 10 | 1 to 39 |
-| 12 by 12 | 5 to 20 |
-| 14 by 14, 20 by 20 or 30 by 30 | All five were unmet, after 28 to 38 |
